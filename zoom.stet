@@ -3,7 +3,9 @@
 pub module
 
 import ./region
+import ./tally
 
 pub type Range = region.Range
 pub type Span = region.Span
 pub type Region = region.Region
+pub type Tally = tally.Tally

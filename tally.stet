@@ -1,0 +1,47 @@
+// Counts trials, and keeps the average of their rewards.
+
+// A trial counts as soon as it's suggested. It's also a result once its reward has arrived.
+pub type Tally {
+  pub readonly trials: Int = 0,
+  pub readonly results: Int = 0,
+  pub readonly average: F64? = none,
+}
+  claim 0 <= @results <= @trials
+  claim (@average is none) == (@results == 0)
+
+internal fn Tally.empty() -> Tally { Tally {} }
+
+// The trials whose rewards haven't arrived.
+pub fn Tally.waiting(self) -> Int { @trials - @results }
+
+internal fn Tally.with_trial(self) -> Tally { Tally { ..self, trials: @trials + 1 } }
+
+// Turns a waiting trial into a result.
+internal fn Tally.with_result(self, reward: F64) -> Tally {
+  proved require @waiting() > 0
+
+  Tally { ..@plus(Tally { trials: 1, results: 1, average: reward }), trials: @trials }
+}
+
+internal fn Tally.plus(self, other: Tally) -> Tally {
+  claim result.trials == @trials + other.trials and result.results == @results + other.results
+
+  results = @results + other.results
+  average = if @average is some(mine) and other.average is some(theirs) {
+    some(blend(mine, theirs, F64(other.results) / F64(results)))
+  } else {
+    @average else other.average
+  }
+
+  Tally { trials: @trials + other.trials, results, average }
+}
+
+// A weighted average. Tallies keep averages and not sums, since a sum of finite rewards can
+// overflow.
+fn blend(first: F64, second: F64, share_of_second: F64) -> F64 {
+  blended = first * (1.0 - share_of_second) + second * share_of_second
+
+  // The exact answer is between the two. Rounding mustn't take it outside, or equal rewards would
+  // drift, and the largest ones would overflow.
+  blended.clamp(min(first, second), max(first, second))
+}
