@@ -3,9 +3,12 @@
 pub module
 
 import ./region
+import ./scoring
 import ./tally
 
 pub type Range = region.Range
 pub type Span = region.Span
 pub type Region = region.Region
 pub type Tally = tally.Tally
+pub type Options = scoring.Options
+pub type InvalidOption = scoring.InvalidOption
