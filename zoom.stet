@@ -5,6 +5,7 @@ pub module
 import ./region
 import ./scoring
 import ./tally
+import ./tree
 
 pub type Range = region.Range
 pub type Span = region.Span
@@ -12,3 +13,4 @@ pub type Region = region.Region
 pub type Tally = tally.Tally
 pub type Options = scoring.Options
 pub type InvalidOption = scoring.InvalidOption
+pub type Node = tree.Node

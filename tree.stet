@@ -1,0 +1,120 @@
+// The tree of boxes. Only this module can change one, and its claims keep the tree sound.
+
+import ./region { Region }
+import ./scoring { Options }
+import ./tally { Tally }
+
+// A box in the tree. Its parent and children are positions in the list of all the nodes.
+pub type Node {
+  pub readonly region: Region,
+  pub readonly parent: Size?,
+  // The lower half and then the upper one, once the box has been split.
+  pub readonly children: (Size, Size)? = none,
+  // The results of its own that the box needs before it's split.
+  pub readonly required_results: Int,
+  // The trials that were suggested from this box while it was a leaf.
+  pub readonly own: Tally = Tally.empty(),
+  // Those, and the trials of every box inside it.
+  pub readonly total: Tally = Tally.empty(),
+}
+
+pub fn Node.is_leaf(self) -> Bool { @children is none }
+
+fn Node.new(take region: Region, parent: Size?, options: Options) -> Node {
+  Node { required_results: options.required_results(region.size()), region, parent }
+}
+
+// The root is the first node, and children come after their parent.
+internal type Tree { pub readonly options: Options, pub readonly nodes: List<Node> }
+  claim are_linked(@nodes)
+  claim every at in 0..@nodes.size { adds_up(@nodes, at) }
+
+internal fn Tree.new(take whole: Region, options: Options) -> Tree {
+  Tree { nodes: [Node.new(whole, none, options)], options }
+}
+
+// Replaces a box's own tally, and splits the box if it's now well measured.
+internal fn Tree.set_own(edit self, at: Size, own: Tally) {
+  proved require at < @nodes.size
+
+  recount(edit @nodes, at, own)
+  if @nodes[at].is_leaf() and own.results >= @nodes[at].required_results {
+    split(edit @nodes, at, @options)
+  }
+}
+
+// Sets a box's own tally, and works out the totals again from there up to the root.
+fn recount(edit nodes: List<Node>, from: Size, own: Tally) {
+  proved require from < nodes.size and are_linked(nodes)
+  proved require every at in 0..nodes.size { adds_up(nodes, at) }
+  claim every at in 0..nodes.size { adds_up(nodes, at) }
+  claim are_the_same_boxes(old nodes, nodes)
+  claim every at, node in nodes {
+    identical(node.own, if at == from { own } else { (old nodes)[at].own })
+  }
+
+  nodes[from].own = own
+  spec before = nodes
+  var at = from
+  loop {
+    invariant at < nodes.size and are_the_same_boxes(before, nodes)
+    invariant every other, node in nodes { identical(node.own, before[other].own) }
+    invariant every other in 0..nodes.size { other == at or adds_up(nodes, other) }
+
+    nodes[at].total = nodes[at].own.plus(children_tally(nodes, at))
+    at = nodes[at].parent else break
+  }
+}
+
+fn children_tally(nodes: [Node], at: Size) -> Tally {
+  (lower, upper) = nodes[at].children else return Tally.empty()
+  nodes[lower].total.plus(nodes[upper].total)
+}
+
+// A box that's too narrow to halve stays a leaf.
+fn split(edit nodes: List<Node>, at: Size, options: Options) {
+  (lower, upper) = nodes[at].region.halves() else return
+  nodes[at].children = (nodes.size, nodes.size + 1)
+  nodes.push(Node.new(lower, at, options))
+  nodes.push(Node.new(upper, at, options))
+}
+
+// There's one root, and each parent and its children name each other.
+spec fn are_linked(nodes: [Node]) -> Bool {
+  nodes.size > 0
+    and (every at, node in nodes { (node.parent is none) == (at == 0) })
+    and (every at, node in nodes {
+      if node.parent is some(parent) {
+        parent < at
+          and nodes[parent].children is some((lower, upper))
+          and (at == lower or at == upper)
+      }
+    })
+    and every at, node in nodes {
+      if node.children is some((lower, upper)) {
+        at < lower < upper < nodes.size and nodes[lower].parent == at and nodes[upper].parent == at
+      }
+    }
+}
+
+// A box's counts are its own plus those of its children.
+pub spec fn adds_up(nodes: [Node], at: Int) -> Bool {
+  node = nodes.get(at) else return false
+  (lower, upper) = node.children
+    else return node.total.trials == node.own.trials and node.total.results == node.own.results
+
+  nodes.get(lower) is some(first)
+    and nodes.get(upper) is some(second)
+    and node.total.trials == node.own.trials + first.total.trials + second.total.trials
+    and node.total.results == node.own.results + first.total.results + second.total.results
+}
+
+// Nothing differs but the tallies.
+spec fn are_the_same_boxes(before: [Node], after: [Node]) -> Bool {
+  after.size == before.size and every at, node in after {
+    identical(node.region, before[at].region)
+      and node.parent == before[at].parent
+      and node.children == before[at].children
+      and node.required_results == before[at].required_results
+  }
+}
