@@ -1,5 +1,7 @@
 // The tree of boxes. Only this module can change one, and its claims keep the tree sound.
 
+part proofs/covering
+
 import ./region { Region }
 import ./scoring { Options }
 import ./tally { Tally }
@@ -28,6 +30,15 @@ fn Node.new(take region: Region, parent: Size?, options: Options) -> Node {
 internal type Tree { pub readonly options: Options, pub readonly nodes: List<Node> }
   claim are_linked(@nodes)
   claim every at in 0..@nodes.size { adds_up(@nodes, at) }
+  claim every node in @nodes {
+    if node.children is some((lower, upper)) {
+      node.region.is_cut_into(@nodes[lower].region, @nodes[upper].region)
+    }
+  }
+  claim every node in @nodes { node.is_leaf() or node.own.results >= node.required_results }
+  claim every node in @nodes {
+    node.required_results == @options.required_results(node.region.size())
+  }
 
 internal fn Tree.new(take whole: Region, options: Options) -> Tree {
   Tree { nodes: [Node.new(whole, none, options)], options }
@@ -35,7 +46,7 @@ internal fn Tree.new(take whole: Region, options: Options) -> Tree {
 
 // Replaces a box's own tally, and splits the box if it's now well measured.
 internal fn Tree.set_own(edit self, at: Size, own: Tally) {
-  proved require at < @nodes.size
+  proved require at < @nodes.size and own.results >= @nodes[at].own.results
 
   recount(edit @nodes, at, own)
   if @nodes[at].is_leaf() and own.results >= @nodes[at].required_results {
