@@ -1,0 +1,68 @@
+import ./region { Range, Region }
+import ./scoring { Options }
+
+// A tree over 0 to 8 whose root has been split, with a reward of 0. Its halves are nodes 1 and 2.
+fn split_tree(noise: F64) -> Tree {
+  whole = Region.of_ranges([Range { low: 0.0, high: 8.0 }])
+  var tree = Tree.new(whole, Options { noise, steepness: 1.0 })
+  measure(edit tree, 0, 0.0)
+  tree
+}
+
+fn measure(edit tree: Tree, at: Size, reward: F64) {
+  tree.set_own(at, tree.nodes[at].own.with_trial().with_result(reward))
+}
+
+fn start(edit tree: Tree, at: Size) { tree.set_own(at, tree.nodes[at].own.with_trial()) }
+
+fn choice(tree: Tree, age: Int = 1) -> Size { Estimates.new(tree, age).most_promising_leaf(tree) }
+
+test "a box that hasn't been tried comes before the best of averages" {
+  var tree = split_tree(0.5)
+  expect choice(tree) == 1
+  measure(edit tree, 1, 1e9)
+  expect choice(tree) == 2
+}
+
+test "an unlucky box gets another chance as the search ages" {
+  var tree = split_tree(0.5)
+  measure(edit tree, 1, 0.0)
+  for _ in 0..3 { measure(edit tree, 2, 0.5) }
+  expect choice(tree, age: 2) == 2
+  expect choice(tree, age: 8) == 1
+}
+
+test "a box is no more promising than the better of its halves" {
+  var tree = split_tree(0.0)
+  measure(edit tree, 1, 0.5)
+  measure(edit tree, 2, 0.4)
+  expect choice(tree) == 3
+
+  // The lower half still scores 0.5 + 0.5, but neither of its own halves can beat 0.5 + 0.25.
+  measure(edit tree, 3, 0.5)
+  measure(edit tree, 4, 0.5)
+  expect choice(tree) == 5
+}
+
+test "a box whose rewards never come doesn't draw every trial" {
+  var tree = split_tree(0.5)
+  measure(edit tree, 2, 0.0)
+  for _ in 0..20 { start(edit tree, choice(tree)) }
+  expect tree.nodes.map(node => node.total.trials) == [22, 11, 10]
+}
+
+test "updated estimates are the same as new ones" (steps: List<(u8, i8?)>) {
+  var tree = split_tree(0.1)
+  var estimates = Estimates.new(tree, 3)
+  for (pick, outcome) in steps {
+    at = Int(pick) % tree.nodes.size
+    if outcome is some(reward) {
+      measure(edit tree, at, F64(reward) / 100.0)
+    } else {
+      start(edit tree, at)
+    }
+
+    estimates.update(tree, at)
+    expect estimates == Estimates.new(tree, 3)
+  }
+}
