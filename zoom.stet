@@ -1,16 +1,123 @@
 // Searches continuous settings under noisy rewards, by growing a tree of ever smaller boxes.
+//
+// Make a Search with a range for each setting. Then ask it to `suggest` values, try them, and
+// `report` the reward, where higher is better. Any number of trials may be out at once.
 
 pub module
 
-import ./region
-import ./scoring
+import ./optimism { Estimates }
+import ./region { is_in_ranges }
+import ./scoring { age_after }
 import ./tally
-import ./tree
+import ./tree { Tree }
 
 pub type Range = region.Range
 pub type Span = region.Span
 pub type Region = region.Region
-pub type Tally = tally.Tally
 pub type Options = scoring.Options
 pub type InvalidOption = scoring.InvalidOption
+pub type Tally = tally.Tally
 pub type Node = tree.Node
+
+// Values to try, one for each range. Report their reward under this id.
+pub data Suggestion { id: Int, values: List<F64> }
+
+pub type SetupError = no_ranges | invalid_range(Int) | invalid_option(InvalidOption)
+
+SetupError is Shown {
+  fn text(self) -> Text {
+    match self {
+      :no_ranges => "there must be at least one range"
+      :invalid_range(at) => "the range at index {at} must have finite ends, with low <= high"
+      :invalid_option(option) => "{option}"
+    }
+  }
+}
+
+pub type TrialError = unknown_trial(Int) | already_settled(Int) | reward_not_finite(Int)
+
+TrialError is Shown {
+  fn text(self) -> Text {
+    match self {
+      :unknown_trial(id) => "trial {id} was never suggested"
+      :already_settled(id) => "trial {id} has already been settled"
+      :reward_not_finite(id) => "the reward for trial {id} isn't finite"
+    }
+  }
+}
+
+pub type Search {
+  pub readonly ranges: List<Range>,
+  tree: Tree,
+  estimates: Estimates,
+  // The number of suggestions so far, which is also the id of the latest.
+  suggested: Int = 0,
+  // The box that each waiting trial was suggested from, by the trial's id.
+  waiting: Map<Int, Size> = Map(),
+}
+  claim every point: List<F64> {
+    @tree.nodes[0].region.contains(point) == is_in_ranges(point, @ranges)
+  }
+  claim @suggested >= 0
+  claim every id, at in @waiting { 1 <= id <= @suggested and at < @tree.nodes.size }
+  claim every at, node in @tree.nodes {
+    node.own.waiting() == @waiting.values().count(each => each == at)
+  }
+
+pub fn Search.new(ranges: [Range], options: Options) -> Search fails SetupError {
+  claim if succeeds {
+    identical(result.ranges, ranges) and identical(result.options(), options)
+  }
+
+  if ranges.is_empty() { fail :no_ranges }
+  if ranges.find_where(range => not range.is_valid()) is some(at) { fail :invalid_range(at) }
+  if options.problem() is some(option) { fail :invalid_option(option) }
+
+  boxes = Tree.new(Region.of_ranges(ranges), options)
+  Search { ranges, estimates: Estimates.new(boxes, age_after(0)), tree: boxes }
+}
+
+pub fn Search.options(self) -> Options { @tree.options }
+
+// Every box in the tree, starting with the one for the whole of the ranges. A box keeps its
+// position as the tree grows.
+pub fn Search.boxes(self) -> [Node] { @tree.nodes }
+
+pub fn Search.is_waiting_for(self, id: Int) -> Bool { @waiting.has(id) }
+
+// Starts a trial at the center of the most promising leaf.
+pub fn Search.suggest(edit self) -> Suggestion {
+  claim is_in_ranges(result.values, @ranges)
+  claim not (old self).is_waiting_for(result.id) and @is_waiting_for(result.id)
+
+  id = @suggested + 1
+  if @estimates.age != age_after(id) { @estimates = Estimates.new(@tree, age_after(id)) }
+
+  at = @estimates.most_promising_leaf(@tree)
+  values = @tree.nodes[at].region.center()
+  proof tree.leaves_cover_the_root(@tree, values)
+
+  @tree.set_own(at, @tree.nodes[at].own.with_trial())
+  @estimates.update(@tree, at)
+  @waiting[id] = at
+  @suggested = id
+  Suggestion { id, values }
+}
+
+// Gives a trial its reward. If that isn't finite, the trial goes on waiting.
+pub fn Search.report(edit self, id: Int, reward: F64) fails TrialError {
+  claim succeeds == ((old self).is_waiting_for(id) and reward.is_finite())
+  claim if succeeds { not @is_waiting_for(id) } else { identical(self, old self) }
+
+  at = @box_of_trial(id)
+  if not reward.is_finite() { fail :reward_not_finite(id) }
+
+  @tree.set_own(at, @tree.nodes[at].own.with_result(reward))
+  @estimates.update(@tree, at)
+  _ = @waiting.swap_remove(id)
+}
+
+fn Search.box_of_trial(self, id: Int) -> Size fails TrialError {
+  if not 1 <= id <= @suggested { fail :unknown_trial(id) }
+  @waiting.get(id) else fail :already_settled(id)
+}

@@ -1,0 +1,54 @@
+const unit = Range { low: 0.0, high: 1.0 }
+const usual = Options { noise: 0.5, steepness: 1.0 }
+
+test "a search refuses ranges and options that make no sense" {
+  expect Search.new([], usual) fails :no_ranges
+  expect Search.new([unit, Range { low: 2.0, high: 1.0 }], usual) fails :invalid_range(1)
+  expect Search.new([unit], Options { ..usual, noise: -1.0 }) fails :invalid_option(:noise)
+}
+
+test "it starts in the middle, and then tries each half" {
+  var search = Search.new([Range { low: 10.0, high: 50.0 }, unit], usual)
+  expect search.suggest() == Suggestion { id: 1, values: [30.0, 0.5] }
+  search.report(1, 0.0)
+  expect search.suggest() == Suggestion { id: 2, values: [20.0, 0.5] }
+  expect search.suggest() == Suggestion { id: 3, values: [40.0, 0.5] }
+}
+
+test "trials that are still out don't split a box" {
+  var search = Search.new([unit], Options { ..usual, min_results: 3 })
+  for _ in 0..100 { expect search.suggest().values == [0.5] }
+  for id in [70, 5, 100] {
+    expect search.boxes().size == 1
+    search.report(id, 1.0)
+  }
+
+  expect search.boxes().size == 3 and search.boxes()[0].own.waiting() == 97
+}
+
+test "a late reward goes to the box that it was suggested from" {
+  var search = Search.new([unit], usual)
+  slow = search.suggest()
+  search.report(search.suggest().id, 1.0)
+  search.report(search.suggest().id, 8.0)
+  search.report(slow.id, 3.0)
+  expect search.boxes().map(box => box.own.average) == [some(2.0), some(8.0), none]
+}
+
+test "a reward counts once, and only for a trial that was suggested" {
+  var search = Search.new([unit], usual)
+  search.report(search.suggest().id, 1.0)
+  expect search.report(1, 5.0) fails :already_settled(1)
+  id = each(0, -1, 2)
+  expect search.report(id, 5.0) fails :unknown_trial(_)
+  expect search.boxes()[0].total.average == 1.0
+}
+
+test "a reward that isn't finite leaves the trial waiting" {
+  var search = Search.new([unit], usual)
+  id = search.suggest().id
+  bad = each(F64.nan(), F64.infinity(), -F64.infinity())
+  expect search.report(id, bad) fails :reward_not_finite(1)
+  search.report(id, 2.0)
+  expect search.boxes()[0].total.average == 2.0
+}
