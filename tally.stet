@@ -16,6 +16,12 @@ pub fn Tally.waiting(self) -> Int { @trials - @results }
 
 internal fn Tally.with_trial(self) -> Tally { Tally { ..self, trials: @trials + 1 } }
 
+internal fn Tally.without_trial(self) -> Tally {
+  proved require @waiting() > 0
+
+  Tally { ..self, trials: @trials - 1 }
+}
+
 // Turns a waiting trial into a result.
 internal fn Tally.with_result(self, reward: F64) -> Tally {
   proved require @waiting() > 0

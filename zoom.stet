@@ -40,7 +40,7 @@ TrialError is Shown {
   fn text(self) -> Text {
     match self {
       :unknown_trial(id) => "trial {id} was never suggested"
-      :already_settled(id) => "trial {id} has already been settled"
+      :already_settled(id) => "trial {id} has already been reported or canceled"
       :reward_not_finite(id) => "the reward for trial {id} isn't finite"
     }
   }
@@ -62,6 +62,14 @@ pub type Search {
   claim every id, at in @waiting { 1 <= id <= @suggested and at < @tree.nodes.size }
   claim every at, node in @tree.nodes {
     node.own.waiting() == @waiting.values().count(each => each == at)
+  }
+  claim every pub method {
+    identical(@ranges, old @ranges) and identical(@options(), (old self).options())
+  }
+  // A trial never moves to another box, and an id that has been settled never waits again.
+  claim every pub method {
+    @suggested >= old @suggested
+      and every id, at in @waiting { id > old @suggested or (old @waiting).get(id) == at }
   }
 
 pub fn Search.new(ranges: [Range], options: Options) -> Search fails SetupError {
@@ -89,6 +97,11 @@ pub fn Search.is_waiting_for(self, id: Int) -> Bool { @waiting.has(id) }
 pub fn Search.suggest(edit self) -> Suggestion {
   claim is_in_ranges(result.values, @ranges)
   claim not (old self).is_waiting_for(result.id) and @is_waiting_for(result.id)
+  claim @waiting.get(result.id) is some(at)
+    and (old self).boxes().get(at) is some(box)
+    and box.is_leaf()
+    and box.region.contains(result.values)
+  claim every at, box in @boxes() { box.own.results == own_results(old self, at) }
 
   id = @suggested + 1
   if @estimates.age != age_after(id) { @estimates = Estimates.new(@tree, age_after(id)) }
@@ -108,6 +121,12 @@ pub fn Search.suggest(edit self) -> Suggestion {
 pub fn Search.report(edit self, id: Int, reward: F64) fails TrialError {
   claim succeeds == ((old self).is_waiting_for(id) and reward.is_finite())
   claim if succeeds { not @is_waiting_for(id) } else { identical(self, old self) }
+  claim if succeeds {
+    every at, box in @boxes() {
+      box.own.results
+        == own_results(old self, at) + if (old @waiting).get(id) == at { 1 } else { 0 }
+    }
+  }
 
   at = @box_of_trial(id)
   if not reward.is_finite() { fail :reward_not_finite(id) }
@@ -117,7 +136,23 @@ pub fn Search.report(edit self, id: Int, reward: F64) fails TrialError {
   _ = @waiting.swap_remove(id)
 }
 
+// Gives up on a trial, which no longer counts. Its values may well be suggested again, so if they
+// were to blame, report a poor reward instead.
+pub fn Search.cancel(edit self, id: Int) fails TrialError {
+  claim succeeds == (old self).is_waiting_for(id)
+  claim if succeeds { not @is_waiting_for(id) } else { identical(self, old self) }
+  claim every at, box in @boxes() { box.own.results == own_results(old self, at) }
+
+  at = @box_of_trial(id)
+  @tree.set_own(at, @tree.nodes[at].own.without_trial())
+  @estimates.update(@tree, at)
+  _ = @waiting.swap_remove(id)
+}
+
 fn Search.box_of_trial(self, id: Int) -> Size fails TrialError {
   if not 1 <= id <= @suggested { fail :unknown_trial(id) }
   @waiting.get(id) else fail :already_settled(id)
 }
+
+// A box that doesn't exist yet has no results.
+spec fn own_results(search: Search, at: Int) -> Int { search.boxes().get(at)?.own.results else 0 }

@@ -52,3 +52,15 @@ test "a reward that isn't finite leaves the trial waiting" {
   search.report(id, 2.0)
   expect search.boxes()[0].total.average == 2.0
 }
+
+test "a canceled trial no longer counts, and can't be reported" {
+  var search = Search.new([unit], usual)
+  search.report(search.suggest().id, 1.0)
+  lost = search.suggest()
+  search.cancel(lost.id)
+  expect search.boxes().map(box => box.total.trials) == [1, 0, 0]
+  expect search.report(lost.id, 1.0) fails :already_settled(2)
+  expect search.cancel(lost.id) fails :already_settled(2)
+  expect search.cancel(3) fails :unknown_trial(3)
+  expect search.suggest() == Suggestion { id: 3, values: lost.values }
+}
