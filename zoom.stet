@@ -22,6 +22,10 @@ pub type Node = tree.Node
 // Values to try, one for each range. Report their reward under this id.
 pub data Suggestion { id: Int, values: List<F64> }
 
+// The best region so far. `values` is its center, and is what to use if the search stops now.
+// `average` is of the `results` from anywhere in the region.
+pub data Best { region: Region, values: List<F64>, average: F64, results: Int }
+
 pub type SetupError = no_ranges | invalid_range(Int) | invalid_option(InvalidOption)
 
 SetupError is Shown {
@@ -147,6 +151,38 @@ pub fn Search.cancel(edit self, id: Int) fails TrialError {
   @tree.set_own(at, @tree.nodes[at].own.without_trial())
   @estimates.update(@tree, at)
   _ = @waiting.swap_remove(id)
+}
+
+// Returns the box with the highest pessimistic estimate, which is its average less both allowances.
+// So one lucky reward doesn't win, and nor does a large box with one good corner. Returns none
+// until a result has arrived.
+pub fn Search.best(self) -> Best? {
+  claim (result is none) == @boxes().all(box => box.total.results == 0)
+  claim if result is some(best) {
+    best.region.contains(best.values) and is_in_ranges(best.values, @ranges)
+  }
+
+  age = age_after(@suggested)
+  var leader: (Size, F64)? = none
+  for at, node in @tree.nodes {
+    estimate = pessimistic_estimate(node, @options(), age) else continue
+    if leader is some((_, highest)) and highest >= estimate { continue }
+    leader = (at, estimate)
+  }
+
+  box = @tree.nodes[(try leader).0]
+  average = box.total.average else panic("only a box with results has an estimate")
+  values = box.region.center()
+  proof tree.leaves_cover_the_root(@tree, values)
+
+  Best { region: box.region, values, average, results: box.total.results }
+}
+
+fn pessimistic_estimate(node: Node, options: Options, age: Int) -> F64? {
+  average = try node.total.average
+  average
+    - options.size_allowance(node.region.size())
+    - options.uncertainty_allowance(node.total.results, age)
 }
 
 fn Search.box_of_trial(self, id: Int) -> Size fails TrialError {

@@ -64,3 +64,24 @@ test "a canceled trial no longer counts, and can't be reported" {
   expect search.cancel(3) fails :unknown_trial(3)
   expect search.suggest() == Suggestion { id: 3, values: lost.values }
 }
+
+test "there's no best region until a result arrives" {
+  var search = Search.new([unit], usual)
+  id = search.suggest().id
+  expect search.best() is none
+  search.report(id, -3.0)
+  expect search.best() is some(best) and best.values == [0.5] and best.average == -3.0
+}
+
+test "a well measured box beats one lucky reward" {
+  var search = Search.new([unit], Options { ..usual, min_results: 40 })
+  for _ in 0..40 { search.report(search.suggest().id, 0.0) }
+  trials = List.filled_by(60, _ => search.suggest())
+  for trial in trials {
+    if trial.values == [0.25] { search.report(trial.id, 1.0) }
+  }
+
+  search.report(42, 2.0)
+  expect search.boxes().map(box => box.own.results) == [40, 30, 1]
+  expect search.best() is some(best) and best.values == [0.25] and best.results == 30
+}

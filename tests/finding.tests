@@ -1,0 +1,85 @@
+// Whether the search finds good settings, on problems whose answers are known.
+
+import random
+import zoom { Options, Range, Search }
+
+const unit = Range { low: 0.0, high: 1.0 }
+
+// Runs trials in batches, whose rewards arrive shuffled. Returns the true reward of each trial.
+fn run(
+  edit search: Search,
+  batches: Int,
+  batch_size: Size,
+  seed: Int,
+  truth: fn([F64]) -> F64,
+) -> List<F64> {
+  var rng = random.new(seed), earned = List<F64>()
+  for _ in 0..batches {
+    var batch = List.filled_by(batch_size, _ => search.suggest())
+    rng.shuffle(edit batch)
+    for trial in batch {
+      reward = truth(trial.values)
+      earned.push(reward)
+      search.report(trial.id, reward + search.options().noise * rng.normal())
+    }
+  }
+
+  earned
+}
+
+fn best_values(search: Search) -> List<F64> {
+  best = search.best() else panic("results have arrived")
+  best.values
+}
+
+fn mean(numbers: [F64]) -> F64 { numbers.sum() / F64(numbers.size) }
+
+// The peak is 0, at 0.71 and 230. A trial picked at random earns -0.31 on average.
+fn cone(values: [F64]) -> F64 {
+  -((values[0] - 0.71).abs() + (values[1] - 230.0).abs() / 1000.0) / 2.0
+}
+
+test "it finds a peak in two settings, and spends its trials near it" {
+  (batches, batch_size) = each((4000, 1), (80, 50))
+  ranges = [unit, Range { low: 0.0, high: 1000.0 }]
+  var search = Search.new(ranges, Options { noise: 0.1, steepness: 1.0 })
+  earned = run(edit search, batches, batch_size, each(0..5), cone)
+  expect cone(best_values(search)) > -0.03
+  expect mean(earned[2000..]) > -0.06
+}
+
+// A broad hill of 0.7 at 0.25, and a narrow peak of 1 at 0.83.
+fn decoy(values: [F64]) -> F64 {
+  max(0.7 - (values[0] - 0.25).abs(), 1.0 - 12.0 * (values[0] - 0.83).abs())
+}
+
+test "a broad hill doesn't hide a narrow, higher peak" {
+  var search = Search.new([unit], Options { noise: 0.1, steepness: 12.0 })
+  _ = run(edit search, 3000, 1, each(0..5), decoy)
+  expect decoy(best_values(search)) > 0.9
+}
+
+test "it finds a peak at either end of a range" {
+  slope = each(1.0, -1.0)
+  var search = Search.new([Range { low: -1.0, high: 1.0 }], Options { noise: 0.1, steepness: 2.0 })
+  _ = run(edit search, 2000, 1, each(0..5), values => slope * values[0])
+  expect slope * best_values(search)[0] > 0.97
+}
+
+test "with no noise it closes in on the exact peak" {
+  var search = Search.new([unit], Options { noise: 0.0, steepness: 1.0 })
+  _ = run(edit search, 300, 1, 0, values => -(values[0] - 0.3).abs())
+  expect best_values(search)[0].is_near(0.3, 1e-12)
+}
+
+test "it copes with rewards that are only wins and losses" {
+  var search = Search.new([unit], Options { noise: 0.5, steepness: 1.0 })
+  var rng = random.new(each(0..5))
+  for _ in 0..10_000 {
+    trial = search.suggest()
+    has_won = rng.chance(0.8 - (trial.values[0] - 0.3).abs())
+    search.report(trial.id, if has_won { 1.0 } else { 0.0 })
+  }
+
+  expect best_values(search)[0].is_near(0.3, 0.07)
+}
