@@ -11,6 +11,12 @@ pub type Tally {
 
 internal fn Tally.empty() -> Tally { Tally {} }
 
+internal fn Tally.of_results(results: Int, average: F64) -> Tally {
+  proved require results > 0
+
+  Tally { trials: results, results, average }
+}
+
 // The trials whose rewards haven't arrived.
 pub fn Tally.waiting(self) -> Int { @trials - @results }
 
@@ -26,7 +32,7 @@ internal fn Tally.without_trial(self) -> Tally {
 internal fn Tally.with_result(self, reward: F64) -> Tally {
   proved require @waiting() > 0
 
-  Tally { ..@plus(Tally { trials: 1, results: 1, average: reward }), trials: @trials }
+  Tally { ..@plus(Tally.of_results(1, reward)), trials: @trials }
 }
 
 internal fn Tally.plus(self, other: Tally) -> Tally {

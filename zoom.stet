@@ -5,6 +5,8 @@
 
 pub module
 
+part saving
+
 import ./optimism { Estimates }
 import ./region { is_in_ranges }
 import ./scoring { age_after }

@@ -1,0 +1,81 @@
+import bytes
+import json
+import random
+import zoom { Options, Range, Search }
+
+// The root and its upper half have been split, and trial 2 is still out in the lower half.
+const saved = `{"ranges":[{"low":0,"high":8}],"options":{"noise":0,"steepness":1,"min_results":1},`
+  + `"suggested":3,"measured":[{"box":0,"results":1,"average":0.25},`
+  + `{"box":2,"results":1,"average":0.5}],"waiting":[{"id":2,"box":1}]}`
+
+test "the saved form stays as it is" {
+  var search = Search.new([Range { low: 0.0, high: 8.0 }], Options { noise: 0.0, steepness: 1.0 })
+  search.report(search.suggest().id, 0.25)
+  _ = search.suggest()
+  search.report(search.suggest().id, 0.5)
+  expect json.encode(search) == saved
+}
+
+test "a trial that was out can be reported after a restart" {
+  var search = json.decode<Search>(saved)
+  expect search.report(3, 1.0) fails :already_settled(3)
+  search.report(2, 4.0)
+  expect search.best() is some(best) and best.values == [2.0]
+  expect search.suggest().id == 4
+}
+
+test "a search that's saved and read at every step goes on just as one that isn't" (seed: u32) {
+  ranges = [Range { low: 0.1, high: 0.7 }, Range { low: -1e9, high: 3.0 }]
+  var kept = Search.new(ranges, Options { noise: 0.3, steepness: 1.0 })
+  var restarted = copy kept, rng = random.new(seed), out = List<Int>()
+  for step in 0..60 {
+    restarted = if step % 2 == 0 {
+      json.decode<Search>(json.encode(restarted))
+    } else {
+      bytes.try_decode<Search>(bytes.encode(restarted)) else panic("the bytes should read back")
+    }
+
+    expect restarted.boxes().map(box => box.total.average)
+      == kept.boxes().map(box => box.total.average)
+    expect restarted.best()?.values == kept.best()?.values
+    suggestion = kept.suggest()
+    expect restarted.suggest() == suggestion
+    out.push(suggestion.id)
+    while not out.is_empty() and rng.chance(0.5) {
+      id = out.swap_remove(rng.below(out.size))
+      reward = rng.normal()
+      if rng.chance(0.1) {
+        kept.cancel(id)
+        restarted.cancel(id)
+      } else {
+        kept.report(id, reward)
+        restarted.report(id, reward)
+      }
+    }
+  }
+}
+
+test "a state that no search could be in is refused" {
+  (right, wrong) = each(
+    (`"high":8`, `"high":-8`),
+    (`"steepness":1`, `"steepness":0`),
+    (`"min_results":1`, `"min_results":2`),  // Then box 2 wouldn't exist yet.
+    (`"suggested":3`, `"suggested":2`),
+    (`"box":2`, `"box":0`),
+    (`"box":2`, `"box":3`),
+    (`"box":2,"results":1`, `"box":2,"results":0`),
+    (`"results":1`, `"results":72057594037927936`),
+    (`"average":0.5`, `"average":"NaN"`),
+    (`"id":2`, `"id":0`),
+    (`"id":2`, `"id":4`),
+    (`"box":1`, `"box":5`),
+  )
+  expect saved.contains(right)
+  expect json.try_decode<Search>(saved.replace(right, wrong)) is none
+}
+
+test "a trial that waits twice is refused" {
+  roomy = saved.replace(`"suggested":3`, `"suggested":9`)
+  expect json.try_decode<Search>(roomy.replace(`"box":1}`, `"box":1},{"id":9,"box":3}`)) is not none
+  expect json.try_decode<Search>(roomy.replace(`"box":1}`, `"box":1},{"id":2,"box":3}`)) is none
+}
