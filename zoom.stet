@@ -5,7 +5,7 @@
 
 pub module
 
-part saving
+part laws, saving
 
 import ./optimism { Estimates }
 import ./region { is_in_ranges }

@@ -1,0 +1,37 @@
+// The rules of the tree, stated of any search and in terms of what its users can read.
+
+part of zoom
+
+pub proof fn leaves_cover_the_ranges(search: Search, point: List<F64>) {
+  claim is_in_ranges(point, search.ranges)
+    == any box in search.boxes() { box.is_leaf() and box.region.contains(point) }
+
+  tree.leaves_cover_the_root(search.tree, point)
+}
+
+pub proof fn leaves_never_overlap(search: Search, first: Size, second: Size, point: List<F64>) {
+  spec boxes = search.boxes()
+
+  require first < second < boxes.size and boxes[first].is_leaf() and boxes[second].is_leaf()
+
+  claim not (boxes[first].region.contains(point) and boxes[second].region.contains(point))
+
+  tree.leaves_cover_the_root(search.tree, point)
+}
+
+pub proof fn trial_counts_add_up(search: Search) {
+  spec boxes = search.boxes()
+  claim every box in boxes {
+    box.total.trials
+      == box.own.trials + match box.children {
+        some((lower, upper)) => boxes[lower].total.trials + boxes[upper].total.trials
+        none => 0
+      }
+  }
+}
+
+pub proof fn no_box_is_split_early(search: Search) {
+  claim every box in search.boxes() {
+    box.is_leaf() or box.own.results >= box.required_results >= search.options().min_results
+  }
+}
