@@ -1,5 +1,7 @@
 fn region_of(ends: [(F64, F64)]) -> Region {
-  Region.of_ranges(ends.map(((low, high)) => Range { low, high }))
+  ranges = ends.map(((low, high)) => Range { low, high })
+  if not ranges.all(range => range.is_valid()) { panic("a test's ranges should be valid") }
+  Region.of_ranges(ranges)
 }
 
 fn halves_of(region: Region) -> (Region, Region) {

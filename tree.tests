@@ -1,9 +1,9 @@
 import ./region { Range }
 
 // The root needs 2 results, its halves need 4, and their halves need 16.
-fn tree_over(low: F64, high: F64) -> Tree {
+fn tree_over_0_to_8() -> Tree {
   options = Options { noise: 0.5, steepness: 1.0, min_results: 2 }
-  Tree.new(Region.of_ranges([Range { low, high }]), options)
+  Tree.new(Region.of_ranges([Range { low: 0.0, high: 8.0 }]), options)
 }
 
 fn Tree.start(edit self, at: Size, count: Int) {
@@ -15,7 +15,7 @@ fn Tree.finish(edit self, at: Size, rewards: [F64]) {
 }
 
 test "a box splits on its last required result, and not on trials that are still out" {
-  var tree = tree_over(0.0, 8.0)
+  var tree = tree_over_0_to_8()
   tree.start(0, 10)
   tree.finish(0, [1.0])
   expect tree.nodes.size == 1
@@ -26,7 +26,7 @@ test "a box splits on its last required result, and not on trials that are still
 }
 
 test "a late result stays with the box that was split, which isn't split again" {
-  var tree = tree_over(0.0, 8.0)
+  var tree = tree_over_0_to_8()
   tree.start(0, 3)
   tree.finish(0, [1.0, 1.0, 4.0])
   expect tree.nodes.map(node => node.own.results) == [3, 0, 0]
@@ -34,7 +34,7 @@ test "a late result stays with the box that was split, which isn't split again" 
 }
 
 test "a trial counts in every box that holds its own" {
-  var tree = tree_over(0.0, 8.0)
+  var tree = tree_over_0_to_8()
   tree.start(0, 2)
   tree.finish(0, [0.0, 0.0])
   tree.start(2, 4)
