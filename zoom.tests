@@ -85,3 +85,13 @@ test "a well measured box beats one lucky reward" {
   expect search.boxes().map(box => box.own.results) == [40, 30, 1]
   expect search.best() is some(best) and best.values == [0.25] and best.results == 30
 }
+
+test "a refusal says what was wrong" {
+  expect "{SetupError.no_ranges}" == "there must be at least one range"
+  expect "{SetupError.invalid_range(2)}".starts_with("the range at index 2 must")
+  option = each(scoring.InvalidOption.all)
+  expect "{SetupError.invalid_option(option)}".starts_with("{option.name} must")
+  expect "{TrialError.unknown_trial(7)}" == "trial 7 was never suggested"
+  expect "{TrialError.already_settled(7)}" == "trial 7 has already been reported or canceled"
+  expect "{TrialError.reward_not_finite(7)}" == "the reward for trial 7 isn't finite"
+}

@@ -1,0 +1,41 @@
+// The search at the limits of floating point.
+
+import json
+import random
+import zoom { Options, Range, Search }
+
+const most = F64.max_value()
+const least = 5e-324
+
+test "extreme ranges, options and rewards leave it working" {
+  (low, high) =
+    each((-most, most), (-least, 3.0 * least), (1.0, 1.0 + 4.0 * F64.epsilon()), (most, most))
+  options = Options { noise: each(0.0, least, 1.0, most), steepness: each(least, 1.0, most) }
+  var search = Search.new([Range { low, high }], options), rng = random.new(1)
+  rewards = [most, -most, least, 0.0, 1.0]
+  for _ in 0..200 {
+    trial = search.suggest()
+    expect low <= trial.values[0] <= high
+    search.report(trial.id, rewards[rng.below(rewards.size)])
+  }
+
+  expect search.best() is some(best) and best.average.is_finite()
+  expect search.boxes()[0].total.results == 200
+  expect json.decode<Search>(json.encode(search)).suggest() == search.suggest()
+  for box in search.boxes() {
+    for edge in [box.region.spans[0].low, box.region.spans[0].high] {
+      expect search.boxes().count(leaf => leaf.is_leaf() and leaf.region.contains([edge])) == 1
+    }
+  }
+}
+
+test "it keeps suggesting once the best box is too narrow to split" {
+  var search = Search.new([Range { low: 0.0, high: 1.0 }], Options { noise: 0.0, steepness: 1.0 })
+  for _ in 0..5000 {
+    trial = search.suggest()
+    search.report(trial.id, -trial.values[0])
+  }
+
+  expect search.best() is some(best) and best.values == [0.0] and best.region.size() == 0.0
+  expect search.suggest().values[0] <= least
+}
