@@ -18,6 +18,8 @@ internal fn Estimates.new(tree: Tree, age: Int) -> Estimates {
 
 // Catches up with a change to one box's own tally, which may have split it.
 internal fn Estimates.update(edit self, tree: Tree, changed: Size) {
+  claim terminates
+
   @ceilings.grow_to(tree.nodes.size, F64.infinity())
   var at = changed
   loop {
@@ -32,6 +34,7 @@ internal fn Estimates.update(edit self, tree: Tree, changed: Size) {
 // then to the lower half.
 internal fn Estimates.most_promising_leaf(self, tree: Tree) -> Size {
   claim result < tree.nodes.size and tree.nodes[result].is_leaf()
+  claim terminates
 
   var at: Size = 0
   while tree.nodes[at].children is some((lower, upper)) {

@@ -59,6 +59,7 @@ fn recount(edit nodes: List<Node>, from: Size, own: Tally) {
   proved require from < nodes.size and are_linked(nodes)
   proved require every at in 0..nodes.size { adds_up(nodes, at) }
   claim every at in 0..nodes.size { adds_up(nodes, at) }
+  claim terminates
   claim are_the_same_boxes(old nodes, nodes)
   claim every at, node in nodes {
     identical(node.own, if at == from { own } else { (old nodes)[at].own })
@@ -68,6 +69,7 @@ fn recount(edit nodes: List<Node>, from: Size, own: Tally) {
   spec before = nodes
   var at = from
   loop {
+    decreases at
     invariant at < nodes.size and are_the_same_boxes(before, nodes)
     invariant every other, node in nodes { identical(node.own, before[other].own) }
     invariant every other in 0..nodes.size { other == at or adds_up(nodes, other) }
