@@ -95,3 +95,15 @@ test "a refusal says what was wrong" {
   expect "{TrialError.already_settled(7)}" == "trial 7 has already been reported or canceled"
   expect "{TrialError.reward_not_finite(7)}" == "the reward for trial 7 isn't finite"
 }
+
+test "halves that look equally good take turns" {
+  var search = Search.new([unit], Options { ..usual, noise: 0.0 })
+  search.report(search.suggest().id, 0.0)
+  expect List.filled_by(4, _ => search.suggest().values[0]) == [0.25, 0.75, 0.25, 0.75]
+}
+
+test "of two equally good regions, the older is the best" {
+  var search = Search.new([unit], Options { ..usual, noise: 0.0 })
+  for _ in 0..3 { search.report(search.suggest().id, 1.0) }
+  expect search.best() is some(best) and best.values == [0.25]
+}
