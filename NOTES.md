@@ -12,3 +12,18 @@
 4. Every suggestion lies in my ranges.
 5. A reward counts once, for the box that it was suggested from, however late it comes. A report that's refused changes nothing.
 6. Each trial goes where the optimistic estimate is highest.
+
+## Other rules
+- Trial ids count up from 1, and aren't reused. An id means something only to the search that gave it out.
+- A range may be a single value, which fixes that setting. A search needs at least one range.
+- A value on a cut belongs to the upper half.
+- Of two sides that are equally wide, the earlier setting's is halved.
+- A box with no floating-point number left between its ends, on any side, stays a leaf and has size 0.
+- A box with no trials has an infinite score. One with trials but no results is scored on its parent's average.
+- Waiting trials lower the uncertainty in a box's score, which spreads a batch out. They don't lower it for the best region.
+- Of two children with equal estimates, the one with fewer trials is chosen, and then the lower half. Of two equally good regions, the older box is the best.
+- A leaf always suggests its center, so until the root is split, every suggestion is the middle of the ranges.
+- A reward that arrives after its box was split stays with that box, and doesn't go to a child.
+- A trial waits until it's reported or canceled, and never times out. A reward that isn't finite is refused, and its trial goes on waiting.
+- A canceled trial leaves every box's counts, but still counts as a suggestion in t.
+- A saved search whose counts, boxes or ids don't fit together is refused.
