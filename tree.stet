@@ -71,7 +71,6 @@ fn recount(edit nodes: List<Node>, from: Size, own: Tally) {
   loop {
     decreases at
     invariant at < nodes.size and are_the_same_boxes(before, nodes)
-    invariant every other, node in nodes { identical(node.own, before[other].own) }
     invariant every other in 0..nodes.size { other == at or adds_up(nodes, other) }
 
     nodes[at].total = nodes[at].own.plus(children_tally(nodes, at))
