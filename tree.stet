@@ -47,6 +47,8 @@ internal fn Tree.new(take whole: Region, options: Options) -> Tree {
 // Replaces a box's own tally, and splits the box if it's now well measured.
 internal fn Tree.set_own(edit self, at: Size, own: Tally) {
   proved require at < @nodes.size and own.results >= @nodes[at].own.results
+  claim @nodes[0].total.trials
+    == (old @nodes)[0].total.trials + own.trials - (old @nodes)[at].own.trials
 
   recount(edit @nodes, at, own)
   if @nodes[at].is_leaf() and own.results >= @nodes[at].required_results {
@@ -61,10 +63,13 @@ fn recount(edit nodes: List<Node>, from: Size, own: Tally) {
   claim every at in 0..nodes.size { adds_up(nodes, at) }
   claim terminates
   claim are_the_same_boxes(old nodes, nodes)
+  claim nodes[0].total.trials
+    == (old nodes)[0].total.trials + own.trials - (old nodes)[from].own.trials
   claim every at, node in nodes {
     identical(node.own, if at == from { own } else { (old nodes)[at].own })
   }
 
+  spec added = own.trials - nodes[from].own.trials
   nodes[from].own = own
   spec before = nodes
   var at = from
@@ -72,6 +77,8 @@ fn recount(edit nodes: List<Node>, from: Size, own: Tally) {
     decreases at
     invariant at < nodes.size and are_the_same_boxes(before, nodes)
     invariant every other in 0..nodes.size { other == at or adds_up(nodes, other) }
+    invariant every other in 0..=at { nodes[other].total.trials == before[other].total.trials }
+    invariant trials_of_parts(nodes, at) == nodes[at].total.trials + added
 
     nodes[at].total = nodes[at].own.plus(children_tally(nodes, at))
     at = nodes[at].parent else break
@@ -119,6 +126,15 @@ pub spec fn adds_up(nodes: [Node], at: Int) -> Bool {
     and nodes.get(upper) is some(second)
     and node.total.trials == node.own.trials + first.total.trials + second.total.trials
     and node.total.results == node.own.results + first.total.results + second.total.results
+}
+
+// What a box's count of trials has to be.
+spec fn trials_of_parts(nodes: [Node], at: Int) -> Int {
+  node = nodes.get(at) else return 0
+  (lower, upper) = node.children else return node.own.trials
+  node.own.trials
+    + (nodes.get(lower)?.total.trials else 0)
+    + (nodes.get(upper)?.total.trials else 0)
 }
 
 // Nothing differs but the tallies.

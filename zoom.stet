@@ -107,7 +107,12 @@ pub fn Search.suggest(edit self) -> Suggestion {
     and (old self).boxes().get(at) is some(box)
     and box.is_leaf()
     and box.region.contains(result.values)
-  claim every at, box in @boxes() { box.own.results == own_results(old self, at) }
+  claim has_the_same_other_trials(old self, self, result.id)
+  claim trials(self) == trials(old self) + 1
+  claim every at, box in @boxes() {
+    box.own.trials == own_tally(old self, at).trials + one_if(@waiting.get(result.id) == at)
+      and box.own.results == own_tally(old self, at).results
+  }
 
   id = @suggested + 1
   if @estimates.age != age_after(id) { @estimates = Estimates.new(@tree, age_after(id)) }
@@ -127,10 +132,13 @@ pub fn Search.suggest(edit self) -> Suggestion {
 pub fn Search.report(edit self, id: Int, reward: F64) fails TrialError {
   claim succeeds == ((old self).is_waiting_for(id) and reward.is_finite())
   claim if succeeds { not @is_waiting_for(id) } else { identical(self, old self) }
+  claim has_the_same_other_trials(old self, self, id)
+  claim trials(self) == trials(old self)
   claim if succeeds {
     every at, box in @boxes() {
-      box.own.results
-        == own_results(old self, at) + if (old @waiting).get(id) == at { 1 } else { 0 }
+      box.own.trials == own_tally(old self, at).trials
+        and box.own.results
+          == own_tally(old self, at).results + one_if((old @waiting).get(id) == at)
     }
   }
 
@@ -147,7 +155,12 @@ pub fn Search.report(edit self, id: Int, reward: F64) fails TrialError {
 pub fn Search.cancel(edit self, id: Int) fails TrialError {
   claim succeeds == (old self).is_waiting_for(id)
   claim if succeeds { not @is_waiting_for(id) } else { identical(self, old self) }
-  claim every at, box in @boxes() { box.own.results == own_results(old self, at) }
+  claim has_the_same_other_trials(old self, self, id)
+  claim if succeeds { trials(self) == trials(old self) - 1 }
+  claim every at, box in @boxes() {
+    box.own.trials == own_tally(old self, at).trials - one_if((old @waiting).get(id) == at)
+      and box.own.results == own_tally(old self, at).results
+  }
 
   at = @box_of_trial(id)
   @tree.set_own(at, @tree.nodes[at].own.without_trial())
@@ -192,5 +205,21 @@ fn Search.box_of_trial(self, id: Int) -> Size fails TrialError {
   @waiting.get(id) else fail :already_settled(id)
 }
 
-// A box that doesn't exist yet has no results.
-spec fn own_results(search: Search, at: Int) -> Int { search.boxes().get(at)?.own.results else 0 }
+// A box that doesn't exist yet has no trials.
+spec fn own_tally(search: Search, at: Int) -> Tally {
+  search.boxes().get(at)?.own else Tally.empty()
+}
+
+// The trials in the whole search, which are those of its first box.
+spec fn trials(search: Search) -> Int { search.boxes()[0].total.trials }
+
+// Apart from this one, the same trials are waiting, and each for the same box.
+spec fn has_the_same_other_trials(before: Search, after: Search, id: Int) -> Bool {
+  every other: Int {
+    other == id or after.waiting.get(other) == before.waiting.get(other)
+  }
+}
+
+spec fn one_if(condition: Bool) -> Int {
+  if condition { 1 } else { 0 }
+}
