@@ -1,7 +1,8 @@
 import bytes
+import codec
 import json
 import random
-import zoom { Options, Range, Search }
+import zoom { Options, Range, Search, Suggestion }
 
 // The root and its upper half have been split, and trial 2 is still out in the lower half.
 const saved = `{"ranges":[{"low":0,"high":8}],"options":{"noise":0,"steepness":1,"min_results":1},`
@@ -22,6 +23,40 @@ test "a trial that was out can be reported after a restart" {
   search.report(2, 4.0)
   expect search.best() is some(best) and best.values == [2.0]
   expect search.suggest().id == 4
+}
+
+// One search, as the first version of this package saved it. Don't write these again from newer
+// code. The tree is grown again as it's read, so they also catch a change to the split rule.
+const first_json = `{"ranges":[{"low":0,"high":8},{"low":3,"high":3},{"low":-1,"high":1}],`
+  + `"options":{"noise":0.5,"steepness":1,"min_results":2},"suggested":9,`
+  + `"measured":[{"box":0,"results":2,"average":0.75},{"box":2,"results":2,"average":1.5},`
+  + `{"box":1,"results":2,"average":-0.375}],"waiting":[{"id":2,"box":0},{"id":9,"box":2}]}`
+
+const first_bytes = "85c60d611a14688d8372e809a303f40eba2676a50002e2000000000000e83f0202e200000000"
+  + "0000f83f0102e2000000000000d8bfa302d0252084e20000000000000000e20000000000002040e200000000"
+  + "00000840e20000000000000840e2000000000000f0bfe2000000000000f03f839586acacc2d0e20000000000"
+  + "00e03f02e2000000000000f03fa202f40ed85d00020209"
+
+test "a search that the first version saved is read as it was" {
+  encoded = codec.from_hex(first_bytes) else panic("the sample should be hex")
+  var search = if each(true, false) {
+    json.decode<Search>(first_json)
+  } else {
+    bytes.try_decode<Search>(encoded) else panic("the bytes should be read")
+  }
+
+  expect search.boxes().map(box => (box.region.center(), box.own.trials, box.own.average)) == [
+    ([4.0, 3.0, 0.0], 3, some(0.75)),
+    ([2.0, 3.0, 0.0], 2, some(-0.375)),
+    ([6.0, 3.0, 0.0], 3, some(1.5)),
+    ([6.0, 3.0, -0.5], 0, none),
+    ([6.0, 3.0, 0.5], 0, none),
+    ([2.0, 3.0, -0.5], 0, none),
+    ([2.0, 3.0, 0.5], 0, none),
+  ]
+
+  expect search.is_waiting_for(2) and search.is_waiting_for(9)
+  expect search.suggest() == Suggestion { id: 10, values: [6.0, 3.0, -0.5] }
 }
 
 test "a search that's saved and read at every step goes on just as one that isn't" (seed: u32) {
