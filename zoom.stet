@@ -177,12 +177,25 @@ pub fn Search.best(self) -> Best? {
     best.region.contains(best.values) and is_in_ranges(best.values, @ranges)
   }
 
+  claim if result is some(best) {
+    any box in @boxes() { describes(best, box) and is_unbeaten(self, box, @boxes()) }
+  }
+
   age = age_after(@suggested)
   var leader: (Size, F64)? = none
   for at, node in @tree.nodes {
+    invariant if leader is some((best_at, highest)) {
+      best_at < at
+        and identical(pessimistic_estimate(@tree.nodes[best_at], @options(), age), some(highest))
+        and is_unbeaten(self, @tree.nodes[best_at], @tree.nodes[..at])
+    } else {
+      every box in @tree.nodes[..at] { box.total.results == 0 }
+    }
+
     estimate = pessimistic_estimate(node, @options(), age) else continue
-    if leader is some((_, highest)) and highest >= estimate { continue }
-    leader = (at, estimate)
+    if leader is none or (leader is some((_, highest)) and estimate > highest) {
+      leader = (at, estimate)
+    }
   }
 
   box = @tree.nodes[(try leader).0]
@@ -217,6 +230,21 @@ spec fn trials(search: Search) -> Int { search.boxes()[0].total.trials }
 spec fn has_the_same_other_trials(before: Search, after: Search, id: Int) -> Bool {
   every other: Int {
     other == id or after.waiting.get(other) == before.waiting.get(other)
+  }
+}
+
+spec fn describes(best: Best, box: Node) -> Bool {
+  identical(best.region, box.region)
+    and identical(best.values, box.region.center())
+    and identical(some(best.average), box.total.average)
+    and best.results == box.total.results
+}
+
+// None of the others has a higher pessimistic estimate than this box.
+spec fn is_unbeaten(search: Search, box: Node, others: [Node]) -> Bool {
+  age = age_after(search.suggested)
+  pessimistic_estimate(box, search.options(), age) is some(estimate) and every other in others {
+    not (pessimistic_estimate(other, search.options(), age) is some(rival) and rival > estimate)
   }
 }
 
