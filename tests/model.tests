@@ -1,8 +1,10 @@
 // Compares the search with a slow, plain model. The model keeps a list of every trial, and works
 // everything out from that list each time. It calls none of the package's code.
 
+import bytes
+import json
 import random
-import zoom { Options, Range, Search }
+import zoom { Options, Range, Region, Search }
 
 // The model names a box by the halves that lead to it, as in "01" for the lower half's upper half.
 data Trial { id: Int, box: Text, reward: F64? = none }
@@ -11,19 +13,36 @@ data Model { ranges: List<Range>, options: Options, trials: List<Trial> = [], su
 // Two estimates this close are a tie, since the model rounds its averages differently.
 const rounding = 1e-9
 
-fn Model.center(self, box: Str) -> List<F64> {
-  var ranges = copy @ranges
-  for depth, half in box.bytes {
-    edit range = ranges[depth % @ranges.size]
-    middle = (range.low + range.high) / 2.0
-    if half == '0' { range.high = middle } else { range.low = middle }
-  }
+// `share` is how much of its setting's range a side has.
+data Side { low: F64, high: F64, share: F64 = 1.0 }
 
-  ranges.map(range => (range.low + range.high) / 2.0)
+fn Side.can_be_halved(self) -> Bool { @low.nextafter(@high) < @high }
+
+fn Side.middle(self) -> F64 {
+  if @can_be_halved() { (@low + @high) / 2.0 } else { @low }
 }
 
+// A side that can't be halved has no width.
+fn Side.width(self) -> F64 {
+  if @can_be_halved() { @share } else { 0.0 }
+}
+
+fn Model.sides(self, box: Str) -> List<Side> {
+  var sides = @ranges.map(range => Side { low: range.low, high: range.high })
+  for half in box.bytes {
+    widest = sides.find_max_by(side => side.width()) else panic("there's always a range")
+    edit side = sides[widest]
+    if half == '0' { side.high = side.middle() } else { side.low = side.middle() }
+    side.share /= 2.0
+  }
+
+  sides
+}
+
+fn Model.center(self, box: Str) -> List<F64> { @sides(box).map(side => side.middle()) }
+
 fn Model.size_allowance(self, box: Str) -> F64 {
-  @options.steepness / F64.powi(2.0, box.size / @ranges.size)
+  @options.steepness * (@sides(box).map(side => side.width()).max() else 0.0)
 }
 
 fn Model.uncertainty(self, samples: Int) -> F64 {
@@ -35,6 +54,7 @@ fn Model.uncertainty(self, samples: Int) -> F64 {
 fn Model.is_split(self, box: Str) -> Bool {
   results = @trials.count(trial => trial.box == box and trial.reward is not none)
   results >= @options.min_results
+    and @sides(box).any(side => side.can_be_halved())
     and 2.0 * @options.noise / F64(results).sqrt() <= @size_allowance(box)
 }
 
@@ -67,18 +87,28 @@ fn Model.pessimistic(self, box: Str) -> F64 {
   @average(box) - @size_allowance(box) - @uncertainty(@rewards_in(box).size)
 }
 
-fn Model.box_at(self, center: [F64]) -> Text {
-  @boxes().first_where(box => @center(box) == center) else panic("no box has the center {center}")
+fn Model.leaf_at(self, center: [F64]) -> Text {
+  @boxes().first_where(box => not @is_split(box) and @center(box) == center)
+    else panic("no leaf has the center {center}")
 }
 
-// The numbers pick one of the waiting trials.
-type Step = suggest | report(u8, i8) | cancel(u8) | suggest_and_report(i8)
+// This goes by the ends, since a narrow box can have the same center as its parent.
+fn Model.box_of(self, region: Region) -> Text {
+  ends = region.spans.map(span => (span.low, span.high))
+  @boxes().first_where(box => @sides(box).map(side => (side.low, side.high)) == ends)
+    else panic("no box has the ends {ends}")
+}
+
+type Format = as_json | as_bytes
+
+// A u8 picks one of the waiting trials, and an i8 is a reward in tenths.
+type Step = suggest | report(u8, i8) | cancel(u8) | suggest_and_report(i8) | restart(Format)
 
 fn suggest(edit search: Search, edit model: Model) {
   suggestion = search.suggest()
   model.suggested += 1
-  box = model.box_at(suggestion.values)
-  expect suggestion.id == model.suggested and not model.is_split(box)
+  box = model.leaf_at(suggestion.values)
+  expect suggestion.id == model.suggested
   for depth in 0..box.size {
     halves = ["{box[..depth]}0", "{box[..depth]}1"]
     expect halves.all(half => model.optimistic(box[..=depth]) >= model.optimistic(half) - rounding)
@@ -115,16 +145,20 @@ fn take_step(edit search: Search, edit model: Model, step: Step) {
       suggest(edit search, edit model)
       report(edit search, edit model, model.trials.size - 1, tenths)
     }
+    // The model doesn't restart, so it still has whatever the search loses.
+    :restart(:as_json) => search = json.decode<Search>(json.encode(search))
+    :restart(:as_bytes) => {
+      search = bytes.try_decode<Search>(bytes.encode(search)) else panic("the bytes should be read")
+    }
   }
 }
 
 fn expect_same_boxes(search: Search, model: Model) {
-  boxes = model.boxes()
-  expect search.boxes().size == boxes.size
-  for box in boxes {
-    center = model.center(box)
-    node = search.boxes().first_where(node => node.region.center() == center)
-      else panic("the search has no box {box}")
+  boxes = search.boxes().map(node => model.box_of(node.region))
+  expect boxes.sorted() == model.boxes().sorted()
+  for at, node in search.boxes() {
+    box = boxes[at]
+    expect node.region.center() == model.center(box)
     expect node.is_leaf() != model.is_split(box)
     expect node.own.trials == model.trials.count(trial => trial.box == box)
     expect node.total.trials == model.trials_in(box)
@@ -133,50 +167,78 @@ fn expect_same_boxes(search: Search, model: Model) {
   }
 }
 
+fn expect_same_waiting(search: Search, model: Model) {
+  waiting = model.trials.filter(trial => trial.reward is none).map(trial => trial.id)
+  for id in 0..=model.suggested + 1 { expect search.is_waiting_for(id) == waiting.has(id) }
+}
+
 fn expect_same_best(search: Search, model: Model) {
   measured = model.boxes().filter(box => not model.rewards_in(box).is_empty())
   expect (search.best() is none) == measured.is_empty()
   best = search.best() else return
-  box = model.box_at(best.values)
+  box = model.box_of(best.region)
+  expect best.values == model.center(box)
   expect measured.all(other => model.pessimistic(box) >= model.pessimistic(other) - rounding)
   expect best.results == model.rewards_in(box).size
   expect best.average.is_near(model.average(box), rounding)
 }
 
-fn compare(settings: Size, options: Options, steps: [Step]) {
-  ranges = List.filled_by(settings, at => Range { low: -F64(at), high: 8.0 })
+// A narrow range has this many steps from one float to the next, so it soon can't be halved.
+type Gaps = Int where 1 <= it <= 6
+type Setting = wide | narrow(Gaps) | fixed
+
+fn Setting.range(self, at: Int) -> Range {
+  match self {
+    :wide => Range { low: -F64(at), high: 8.0 }
+    :narrow(gaps) => Range { low: 1.0, high: 1.0 + F64(gaps) * F64.epsilon() }
+    :fixed => Range { low: 3.0, high: 3.0 }
+  }
+}
+
+fn compare(settings: [Setting], options: Options, steps: [Step]) {
+  ranges = List.filled_by(settings.size, at => settings[at].range(at))
   var search = Search.new(ranges, options), model = Model { ranges, options }
   for step in steps {
     take_step(edit search, edit model, step)
+    expect_same_waiting(search, model)
     expect_same_best(search, model)
   }
 
   expect_same_boxes(search, model)
 }
 
-type Settings = Int where 1 <= it <= 3
+type Settings = List<Setting> where 1 <= it.size <= 3
 type Noise = Int where 0 <= it <= 5
 type MinResults = Int where 1 <= it <= 3
-
-// The model doesn't know that floats run out, which takes more than 45 halvings.
-type Steps = List<Step> where it.size <= 45
 
 test "the search agrees with the model" (
   settings: Settings,
   noise: Noise,
   min_results: MinResults,
-  steps: Steps,
+  steps: List<Step>,
 ) {
   compare(settings, Options { noise: F64(noise), steepness: 13.0, min_results }, steps)
 }
 
 // Generated lists of steps are too short for a box to need many results.
 test "the search agrees with the model over a long run" {
-  (settings, noise) = each((1, 2.0), (2, 3.0), (3, 4.0))
-  var rng = random.new(settings)
-  steps = List.filled_by(300, _ => match rng.below(10) {
+  runs: List<(List<Setting>, F64)> = [
+    ([:wide], 2.0),
+    ([:wide, :wide], 3.0),
+    ([:wide, :wide, :wide], 4.0),
+    ([:fixed, :wide], 2.0),
+    ([:narrow(3), :wide, :fixed], 2.0),
+    ([:narrow(5), :narrow(2)], 2.0),
+    ([:narrow(6)], 0.0),
+  ]
+
+  run = each(0..runs.size)
+  (settings, noise) = runs[run]
+  var rng = random.new(run + 1)
+  steps = List.filled_by(330, _ => match rng.below(11) {
     0 => Step.cancel(u8(rng.below(256)))
     1..=5 => Step.suggest
+    6 => Step.restart(if rng.chance(0.5) { :as_json } else { :as_bytes })
     else => Step.report(u8(rng.below(256)), i8(rng.between(-50, 50)))
   })
 
