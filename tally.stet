@@ -8,11 +8,12 @@ pub type Tally {
 }
   claim 0 <= @results <= @trials
   claim (@average is none) == (@results == 0)
+  claim if @average is some(average) { average.is_finite() }
 
 internal fn Tally.empty() -> Tally { Tally {} }
 
 internal fn Tally.of_results(results: Int, average: F64) -> Tally {
-  proved require results > 0
+  proved require results > 0 and average.is_finite()
 
   Tally { trials: results, results, average }
 }
@@ -30,9 +31,19 @@ internal fn Tally.without_trial(self) -> Tally {
 
 // Turns a waiting trial into a result.
 internal fn Tally.with_result(self, reward: F64) -> Tally {
-  proved require @waiting() > 0
+  proved require @waiting() > 0 and reward.is_finite()
+  claim result.has_gained(reward, self)
 
   Tally { ..@plus(Tally.of_results(1, reward)), trials: @trials }
+}
+
+// Whether this tally has one result more than it had before. A first reward is the average, and a
+// later one leaves the average between the reward and where it was.
+pub spec fn Tally.has_gained(self, reward: F64, before: Tally) -> Bool {
+  previous = before.average else reward
+  @results == before.results + 1
+    and @average is some(average)
+    and (previous <= average <= reward or reward <= average <= previous)
 }
 
 internal fn Tally.plus(self, other: Tally) -> Tally {
@@ -51,6 +62,9 @@ internal fn Tally.plus(self, other: Tally) -> Tally {
 // A weighted average. Tallies keep averages and not sums, since a sum of finite rewards can
 // overflow.
 fn blend(first: F64, second: F64, share_of_second: F64) -> F64 {
+  proved require first.is_finite() and second.is_finite() and 0.0 <= share_of_second <= 1.0
+  claim first <= result <= second or second <= result <= first
+
   blended = first * (1.0 - share_of_second) + second * share_of_second
 
   // The exact answer is between the two. Rounding mustn't take it outside, or equal rewards would

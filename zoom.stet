@@ -72,6 +72,12 @@ pub type Search {
   claim every pub method {
     identical(@ranges, old @ranges) and identical(@options(), (old self).options())
   }
+  // A box is never removed, and keeps its position and its region.
+  claim every pub method {
+    every at, box in (old self).boxes() {
+      @boxes().get(at) is some(now) and identical(now.region, box.region)
+    }
+  }
   // A trial never moves to another box, and an id that has been settled never waits again.
   claim every pub method {
     @suggested >= old @suggested
@@ -111,8 +117,9 @@ pub fn Search.suggest(edit self) -> Suggestion {
   claim trials(self) == trials(old self) + 1
   claim every at, box in @boxes() {
     box.own.trials == own_tally(old self, at).trials + one_if(@waiting.get(result.id) == at)
-      and box.own.results == own_tally(old self, at).results
   }
+
+  claim every at in 0..@boxes().size { has_the_same_results(old self, self, at) }
 
   id = @suggested + 1
   if @estimates.age != age_after(id) { @estimates = Estimates.new(@tree, age_after(id)) }
@@ -134,12 +141,13 @@ pub fn Search.report(edit self, id: Int, reward: F64) fails TrialError {
   claim if succeeds { not @is_waiting_for(id) } else { identical(self, old self) }
   claim has_the_same_other_trials(old self, self, id)
   claim trials(self) == trials(old self)
-  claim if succeeds {
-    every at, box in @boxes() {
-      box.own.trials == own_tally(old self, at).trials
-        and box.own.results
-          == own_tally(old self, at).results + one_if((old @waiting).get(id) == at)
-    }
+  claim every at, box in @boxes() { box.own.trials == own_tally(old self, at).trials }
+  claim if succeeds and (old @waiting).get(id) is some(at) {
+    own_tally(self, at).has_gained(reward, own_tally(old self, at))
+  }
+
+  claim every at in 0..@boxes().size {
+    (old @waiting).get(id) == at or has_the_same_results(old self, self, at)
   }
 
   at = @box_of_trial(id)
@@ -159,8 +167,9 @@ pub fn Search.cancel(edit self, id: Int) fails TrialError {
   claim if succeeds { trials(self) == trials(old self) - 1 }
   claim every at, box in @boxes() {
     box.own.trials == own_tally(old self, at).trials - one_if((old @waiting).get(id) == at)
-      and box.own.results == own_tally(old self, at).results
   }
+
+  claim every at in 0..@boxes().size { has_the_same_results(old self, self, at) }
 
   at = @box_of_trial(id)
   @tree.set_own(at, @tree.nodes[at].own.without_trial())
@@ -246,6 +255,12 @@ spec fn is_unbeaten(search: Search, box: Node, others: [Node]) -> Bool {
   pessimistic_estimate(box, search.options(), age) is some(estimate) and every other in others {
     not (pessimistic_estimate(other, search.options(), age) is some(rival) and rival > estimate)
   }
+}
+
+// A box has as many results of its own as it had, and exactly the same average of them.
+spec fn has_the_same_results(before: Search, after: Search, at: Int) -> Bool {
+  own_tally(after, at).results == own_tally(before, at).results
+    and identical(own_tally(after, at).average, own_tally(before, at).average)
 }
 
 spec fn one_if(condition: Bool) -> Int {

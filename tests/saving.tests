@@ -55,6 +55,8 @@ test "a search that the first version saved is read as it was" {
     ([2.0, 3.0, 0.5], 0, none),
   ]
 
+  // It's written just as it was, so the first version can still read what this one saves.
+  expect json.encode(search) == first_json and bytes.encode(search) == encoded
   expect search.is_waiting_for(2) and search.is_waiting_for(9)
   expect search.suggest() == Suggestion { id: 10, values: [6.0, 3.0, -0.5] }
 }
