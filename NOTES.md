@@ -12,9 +12,11 @@
 4. Every suggestion lies in my ranges.
 5. A reward counts once, for the box that it was suggested from, however late it comes. A report that's refused changes nothing.
 6. Each trial goes where the optimistic estimate is highest.
+7. Every search can be saved, and what's read back goes on as the original would.
 
 ## Other rules
 - Trial ids count up from 1, and aren't reused. An id means something only to the search that gave it out.
+- Ids end at 2^56, which is the largest count that can be saved. After that `suggest` fails with `OutOfIds` and changes nothing, and the search can still be reported to and saved.
 - A range may be a single value, which fixes that setting. A search needs at least one range.
 - A value on a cut belongs to the upper half.
 - Of two sides that are equally wide, the earlier setting's is halved.

@@ -28,7 +28,7 @@ demo/main.stet tunes two settings, with eight trials out at a time.
 | Call | What it does |
 |-|-|
 | `Search.new(ranges, options)` | Starts a search. A range includes both of its ends. |
-| `suggest()` | Starts a trial, and returns its id and a value for each range. |
+| `suggest()` | Starts a trial, and returns its id and a value for each range. It fails with `OutOfIds` after 2^56 suggestions. |
 | `report(id, reward)` | Gives a trial its reward. Any number may be out, and they may come back in any order. |
 | `cancel(id)` | Drops a trial whose reward will never come. If its values were to blame, report a poor reward instead. |
 | `best()` | Returns the best region so far, with its center, average and number of results, or none before the first result. |

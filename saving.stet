@@ -27,6 +27,10 @@ pub Search is Bytes
 
 pub Search is StandIn {
   fn stand_in(self) -> Saved {
+    // Every search can be saved.
+    claim never panics
+
+    proof tree.the_root_has_the_most_trials(@tree)
     nodes = @tree.nodes
     var measured = List<Measured>()
     for box, node in nodes {
@@ -42,7 +46,6 @@ pub Search is StandIn {
   rejection = "isn't a state that a search can be in"
 
   fn from_stand_in(take saved: Saved) -> Search? {
-    if not has_enough_suggestions(saved) { return none }
     var search = Search.new(saved.ranges, saved.options) catch _ { return none }
     search.suggested = saved.suggested
     for measured in saved.measured {
@@ -59,14 +62,14 @@ pub Search is StandIn {
 }
 
 // Each trial was once suggested. This also keeps the totals from overflowing.
-fn has_enough_suggestions(saved: Saved) -> Bool {
-  saved.measured.sum(each => i128(each.results)) + saved.waiting.size <= saved.suggested
+fn Search.has_suggestions_for(self, more_trials: Size) -> Bool {
+  more_trials <= @suggested - @tree.nodes[0].total.trials
 }
 
 fn Search.restore_results(edit self, measured: Measured) -> Bool {
   Measured { box, results, average } = measured
   if box >= @tree.nodes.size or @tree.nodes[box].own.trials > 0 { return false }
-  if results == 0 or not average.is_finite() { return false }
+  if results == 0 or not average.is_finite() or not @has_suggestions_for(results) { return false }
 
   @tree.set_own(box, Tally.of_results(results, average))
   true
@@ -75,6 +78,7 @@ fn Search.restore_results(edit self, measured: Measured) -> Bool {
 fn Search.restore_waiting(edit self, waiting: Waiting) -> Bool {
   Waiting { id, box } = waiting
   if box >= @tree.nodes.size or not 1 <= id <= @suggested or @waiting.has(id) { return false }
+  if not @has_suggestions_for(1) { return false }
 
   @tree.set_own(box, @tree.nodes[box].own.with_trial())
   @waiting[id] = box

@@ -1,6 +1,6 @@
 // The tree of boxes. Only this module can change one, and its claims keep the tree sound.
 
-part proofs/covering
+part proofs/counting, proofs/covering
 
 import ./region { Region }
 import ./scoring { Options }

@@ -52,6 +52,16 @@ TrialError is Shown {
   }
 }
 
+// The largest count that a saved search can hold.
+const last_id = 1 << 56
+
+// The search has given out its last id, and couldn't be saved after another.
+pub data OutOfIds {}
+
+OutOfIds is Shown {
+  fn text(self) -> Text { "the search has no trial ids left" }
+}
+
 pub type Search {
   pub readonly ranges: List<Range>,
   tree: Tree,
@@ -64,7 +74,7 @@ pub type Search {
   claim every point: List<F64> {
     @tree.nodes[0].region.contains(point) == is_in_ranges(point, @ranges)
   }
-  claim @suggested >= 0
+  claim @tree.nodes[0].total.trials <= @suggested <= last_id
   claim every id, at in @waiting { 1 <= id <= @suggested and at < @tree.nodes.size }
   claim every at, node in @tree.nodes {
     node.own.waiting() == @waiting.values().count(each => each == at)
@@ -106,21 +116,32 @@ pub fn Search.boxes(self) -> [Node] { @tree.nodes }
 pub fn Search.is_waiting_for(self, id: Int) -> Bool { @waiting.has(id) }
 
 // Starts a trial at the center of the most promising leaf.
-pub fn Search.suggest(edit self) -> Suggestion {
-  claim is_in_ranges(result.values, @ranges)
-  claim not (old self).is_waiting_for(result.id) and @is_waiting_for(result.id)
-  claim @waiting.get(result.id) is some(at)
-    and (old self).boxes().get(at) is some(box)
-    and box.is_leaf()
-    and box.region.contains(result.values)
-  claim has_the_same_other_trials(old self, self, result.id)
-  claim trials(self) == trials(old self) + 1
-  claim every at, box in @boxes() {
-    box.own.trials == own_tally(old self, at).trials + one_if(@waiting.get(result.id) == at)
+pub fn Search.suggest(edit self) -> Suggestion fails OutOfIds {
+  claim fails == (old @suggested == last_id)
+  claim if fails { identical(self, old self) }
+  claim if succeeds { is_in_ranges(result.values, @ranges) }
+  claim if succeeds {
+    not (old self).is_waiting_for(result.id) and @is_waiting_for(result.id)
+  }
+
+  claim if succeeds {
+    @waiting.get(result.id) is some(at)
+      and (old self).boxes().get(at) is some(box)
+      and box.is_leaf()
+      and box.region.contains(result.values)
+  }
+
+  claim if succeeds { has_the_same_other_trials(old self, self, result.id) }
+  claim if succeeds { trials(self) == trials(old self) + 1 }
+  claim if succeeds {
+    every at, box in @boxes() {
+      box.own.trials == own_tally(old self, at).trials + one_if(@waiting.get(result.id) == at)
+    }
   }
 
   claim every at in 0..@boxes().size { has_the_same_results(old self, self, at) }
 
+  if @suggested == last_id { fail OutOfIds {} }
   id = @suggested + 1
   if @estimates.age != age_after(id) { @estimates = Estimates.new(@tree, age_after(id)) }
 

@@ -91,6 +91,7 @@ test "a refusal says what was wrong" {
   expect "{SetupError.invalid_range(2)}".starts_with("the range at index 2 must")
   option = each(scoring.InvalidOption.all)
   expect "{SetupError.invalid_option(option)}".starts_with("{option.name} must")
+  expect "{OutOfIds {}}" == "the search has no trial ids left"
   expect "{TrialError.unknown_trial(7)}" == "trial 7 was never suggested"
   expect "{TrialError.already_settled(7)}" == "trial 7 has already been reported or canceled"
   expect "{TrialError.reward_not_finite(7)}" == "the reward for trial 7 isn't finite"

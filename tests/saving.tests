@@ -2,7 +2,7 @@ import bytes
 import codec
 import json
 import random
-import zoom { Options, Range, Search, Suggestion }
+import zoom { Options, OutOfIds, Range, Search, Suggestion }
 
 // The root and its upper half have been split, and trial 2 is still out in the lower half.
 const saved = `{"ranges":[{"low":0,"high":8}],"options":{"noise":0,"steepness":1,"min_results":1},`
@@ -115,4 +115,35 @@ test "a trial that waits twice is refused" {
   roomy = saved.replace(`"suggested":3`, `"suggested":9`)
   expect json.try_decode<Search>(roomy.replace(`"box":1}`, `"box":1},{"id":9,"box":3}`)) is not none
   expect json.try_decode<Search>(roomy.replace(`"box":1}`, `"box":1},{"id":2,"box":3}`)) is none
+}
+
+test "a search can still be saved once it has given out its last id" {
+  last_id = 72_057_594_037_927_936
+  var search = json.decode<Search>(saved.replace(`"suggested":3`, `"suggested":72057594037927935`))
+  expect search.suggest().id == last_id
+  before = json.encode(search)
+  expect search.suggest() fails OutOfIds {}
+  expect json.encode(search) == before
+
+  search = if each(true, false) {
+    json.decode<Search>(before)
+  } else {
+    bytes.try_decode<Search>(bytes.encode(search)) else panic("the bytes should read back")
+  }
+
+  expect search.suggest() fails OutOfIds {}
+  search.report(last_id, 9.0)
+  search.cancel(2)
+  expect json.decode<Search>(json.encode(search)).best()?.average == 9.0
+}
+
+test "the most results that a box can have are saved and read back" {
+  nearly_full = saved
+    .replace(`"suggested":3`, `"suggested":72057594037927936`)
+    .replace(`"box":0,"results":1`, `"box":0,"results":72057594037927934`)
+  var search = json.decode<Search>(nearly_full)
+  search.report(2, 1.0)
+  expect json.decode<Search>(json.encode(search)).boxes()[0].total.results == 1 << 56
+  expect bytes.try_decode<Search>(bytes.encode(search))?.best()?.average == search.best()?.average
+  expect json.try_decode<Search>(nearly_full.replace("927934", "927935")) is none
 }
