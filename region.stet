@@ -88,6 +88,8 @@ pub fn Region.size(self) -> F64 {
 
 // Cuts the widest side in two, and returns the lower half and then the upper one.
 internal fn Region.halves(self) -> (Region, Region)? {
+  // A list of boxes can't be longer than this, and it leaves room to count one more halving.
+  proved require @is_halved_at_most(1 << 48)
   claim if result is some((lower, upper)) { @is_cut_into(lower, upper) }
 
   at = try @widest_setting()
@@ -98,6 +100,10 @@ internal fn Region.halves(self) -> (Region, Region)? {
   lower.spans[at] = Span { low: span.low, high: middle, includes_high: false, halvings }
   upper.spans[at] = Span { ..span, low: middle, halvings }
   (lower, upper)
+}
+
+internal spec fn Region.is_halved_at_most(self, times: Int) -> Bool {
+  every span in @spans { span.halvings <= times }
 }
 
 // Whether two parts make up this region, with no gap, no overlap and nothing outside it.

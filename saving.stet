@@ -46,41 +46,58 @@ pub Search is StandIn {
   rejection = "isn't a state that a search can be in"
 
   fn from_stand_in(take saved: Saved) -> Search? {
-    var search = Search.new(saved.ranges, saved.options) catch _ { return none }
-    search.suggested = saved.suggested
-    for measured in saved.measured {
-      if not search.restore_results(measured) { return none }
-    }
-
+    fresh = Search.new(saved.ranges, saved.options) catch _ { return none }
+    boxes = try regrow(fresh.tree, saved.measured, saved.suggested)
+    estimates = Estimates.new(boxes, age_after(saved.suggested))
+    var search = Search { ranges: fresh.ranges, tree: boxes, estimates, suggested: saved.suggested }
     for waiting in saved.waiting {
       if not search.restore_waiting(waiting) { return none }
     }
 
-    search.estimates = Estimates.new(search.tree, age_after(search.suggested))
     search
   }
 }
 
-// Each trial was once suggested. This also keeps the totals from overflowing.
-fn Search.has_suggestions_for(self, more_trials: Size) -> Bool {
-  more_trials <= @suggested - @tree.nodes[0].total.trials
-}
+// Gives each box its results, which splits those that were split before.
+fn regrow(take boxes: Tree, measured: [Measured], suggested: Size) -> Tree? {
+  proved require has_only_results(boxes, suggested)
+  claim if result is some(grown) {
+    has_only_results(grown, suggested)
+      and identical(grown.nodes[0].region, (old boxes).nodes[0].region)
+  }
 
-fn Search.restore_results(edit self, measured: Measured) -> Bool {
-  Measured { box, results, average } = measured
-  if box >= @tree.nodes.size or @tree.nodes[box].own.trials > 0 { return false }
-  if results == 0 or not average.is_finite() or not @has_suggestions_for(results) { return false }
+  for each in measured {
+    invariant has_only_results(boxes, suggested)
+      and identical(boxes.nodes[0].region, (old boxes).nodes[0].region)
 
-  @tree.set_own(box, Tally.of_results(results, average))
-  true
+    Measured { box, results, average } = each
+    if box >= boxes.nodes.size or boxes.nodes[box].own.trials > 0 { return none }
+    if results == 0 or not average.is_finite() { return none }
+    if not has_room(boxes, results, suggested) { return none }
+    boxes.set_own(box, Tally.of_results(results, average))
+  }
+
+  boxes
 }
 
 fn Search.restore_waiting(edit self, waiting: Waiting) -> Bool {
   Waiting { id, box } = waiting
   if box >= @tree.nodes.size or not 1 <= id <= @suggested or @waiting.has(id) { return false }
-  if not @has_suggestions_for(1) { return false }
+  if not has_room(@tree, 1, @suggested) { return false }
+  proof tree.the_root_has_the_most_trials(@tree)
 
   @tree.set_own(box, @tree.nodes[box].own.with_trial())
+  @estimates.update(@tree, box)
   @waiting[id] = box
   true
+}
+
+// Each trial was once suggested. This also keeps the totals from overflowing.
+fn has_room(boxes: Tree, more_trials: Size, suggested: Size) -> Bool {
+  boxes.nodes[0].total.trials <= suggested - more_trials
+}
+
+// No trial is waiting, and there are no more results than suggestions.
+spec fn has_only_results(boxes: Tree, suggested: Int) -> Bool {
+  boxes.nodes[0].total.trials <= suggested and every node in boxes.nodes { node.own.waiting() == 0 }
 }

@@ -44,7 +44,11 @@ internal fn Options.uncertainty_allowance(self, samples: Int, age: Int) -> F64 {
 }
 
 // A search's age goes up by one whenever its suggestions double, so that scores seldom go stale.
-internal fn age_after(suggestions: Int) -> Int { suggestions.bit_width() }
+internal fn age_after(suggestions: Int) -> Int {
+  require suggestions >= 0
+
+  suggestions.bit_width()
+}
 
 // A box is well measured once two standard errors fit in its allowance for size. Until then, its
 // halves couldn't be told apart.

@@ -21,7 +21,11 @@ internal fn Tally.of_results(results: Int, average: F64) -> Tally {
 // The trials whose rewards haven't arrived.
 pub fn Tally.waiting(self) -> Int { @trials - @results }
 
-internal fn Tally.with_trial(self) -> Tally { Tally { ..self, trials: @trials + 1 } }
+internal fn Tally.with_trial(self) -> Tally {
+  proved require @trials < Int.max_value()
+
+  Tally { ..self, trials: @trials + 1 }
+}
 
 internal fn Tally.without_trial(self) -> Tally {
   proved require @waiting() > 0
@@ -31,7 +35,7 @@ internal fn Tally.without_trial(self) -> Tally {
 
 // Turns a waiting trial into a result.
 internal fn Tally.with_result(self, reward: F64) -> Tally {
-  proved require @waiting() > 0 and reward.is_finite()
+  proved require @waiting() > 0 and @trials < Int.max_value() and reward.is_finite()
   claim result.has_gained(reward, self)
 
   Tally { ..@plus(Tally.of_results(1, reward)), trials: @trials }
@@ -47,6 +51,7 @@ pub spec fn Tally.has_gained(self, reward: F64, before: Tally) -> Bool {
 }
 
 internal fn Tally.plus(self, other: Tally) -> Tally {
+  proved require @trials + other.trials <= Int.max_value()
   claim result.trials == @trials + other.trials and result.results == @results + other.results
 
   results = @results + other.results

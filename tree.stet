@@ -29,6 +29,10 @@ fn Node.new(take region: Region, parent: Size?, options: Options) -> Node {
 // The root is the first node, and children come after their parent.
 internal type Tree { pub readonly options: Options, pub readonly nodes: List<Node> }
   claim are_linked(@nodes)
+  // So a box that has been split has an average, which its children can borrow.
+  claim @options.min_results >= 1
+  // Each halving on the way down to a box made a box that comes before it.
+  claim every at, node in @nodes { node.region.is_halved_at_most(at) }
   claim every at in 0..@nodes.size { adds_up(@nodes, at) }
   claim every node in @nodes {
     if node.children is some((lower, upper)) {
@@ -41,15 +45,19 @@ internal type Tree { pub readonly options: Options, pub readonly nodes: List<Nod
   }
 
 internal fn Tree.new(take whole: Region, options: Options) -> Tree {
+  proved require options.min_results >= 1 and whole.is_halved_at_most(0)
+
   Tree { nodes: [Node.new(whole, none, options)], options }
 }
 
 // Replaces a box's own tally, and splits the box if it's now well measured.
 internal fn Tree.set_own(edit self, at: Size, own: Tally) {
   proved require at < @nodes.size and own.results >= @nodes[at].own.results
+  proved require @nodes[0].total.trials - @nodes[at].own.trials + own.trials <= Int.max_value()
   claim @nodes[0].total.trials
     == (old @nodes)[0].total.trials + own.trials - (old @nodes)[at].own.trials
 
+  proof the_root_has_the_most_trials(self)
   recount(edit @nodes, at, own)
   if @nodes[at].is_leaf() and own.results >= @nodes[at].required_results {
     split(edit @nodes, at, @options)
@@ -60,6 +68,10 @@ internal fn Tree.set_own(edit self, at: Size, own: Tally) {
 fn recount(edit nodes: List<Node>, from: Size, own: Tally) {
   proved require from < nodes.size and are_linked(nodes)
   proved require every at in 0..nodes.size { adds_up(nodes, at) }
+  proved require every node in nodes {
+    node.total.trials - nodes[from].own.trials + own.trials <= Int.max_value()
+  }
+
   claim every at in 0..nodes.size { adds_up(nodes, at) }
   claim terminates
   claim are_the_same_boxes(old nodes, nodes)
@@ -86,12 +98,18 @@ fn recount(edit nodes: List<Node>, from: Size, own: Tally) {
 }
 
 fn children_tally(nodes: [Node], at: Size) -> Tally {
+  proved require are_linked(nodes)
+    and at < nodes.size
+    and trials_of_parts(nodes, at) <= Int.max_value()
+
   (lower, upper) = nodes[at].children else return Tally.empty()
   nodes[lower].total.plus(nodes[upper].total)
 }
 
 // A box that's too narrow to halve stays a leaf.
 fn split(edit nodes: List<Node>, at: Size, options: Options) {
+  proved require at < nodes.size and nodes[at].region.is_halved_at_most(at)
+
   (lower, upper) = nodes[at].region.halves() else return
   nodes[at].children = (nodes.size, nodes.size + 1)
   nodes.push(Node.new(lower, at, options))

@@ -5,6 +5,9 @@
 
 pub module
 
+// A panic could cost the caller every result so far.
+must not panic
+
 part laws, saving
 
 import ./optimism { Estimates }
@@ -75,6 +78,7 @@ pub type Search {
     @tree.nodes[0].region.contains(point) == is_in_ranges(point, @ranges)
   }
   claim @tree.nodes[0].total.trials <= @suggested <= last_id
+  claim @estimates.fits(@tree)
   claim every id, at in @waiting { 1 <= id <= @suggested and at < @tree.nodes.size }
   claim every at, node in @tree.nodes {
     node.own.waiting() == @waiting.values().count(each => each == at)
@@ -148,6 +152,7 @@ pub fn Search.suggest(edit self) -> Suggestion fails OutOfIds {
   at = @estimates.most_promising_leaf(@tree)
   values = @tree.nodes[at].region.center()
   proof tree.leaves_cover_the_root(@tree, values)
+  proof tree.the_root_has_the_most_trials(@tree)
 
   @tree.set_own(at, @tree.nodes[at].own.with_trial())
   @estimates.update(@tree, at)
@@ -173,6 +178,7 @@ pub fn Search.report(edit self, id: Int, reward: F64) fails TrialError {
 
   at = @box_of_trial(id)
   if not reward.is_finite() { fail :reward_not_finite(id) }
+  proof tree.the_root_has_the_most_trials(@tree)
 
   @tree.set_own(at, @tree.nodes[at].own.with_result(reward))
   @estimates.update(@tree, at)
