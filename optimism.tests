@@ -56,13 +56,9 @@ test "updated estimates are the same as new ones" (steps: List<(u8, i8?)>) {
   var estimates = Estimates.new(tree, 3)
   for (pick, outcome) in steps {
     at = Int(pick) % tree.nodes.size
-    if outcome is some(reward) {
-      measure(edit tree, at, F64(reward) / 100.0)
-    } else {
-      start(edit tree, at)
-    }
-
-    estimates.update(tree, at)
+    started = tree.nodes[at].own.with_trial()
+    own = outcome.map(reward => started.with_result(F64(reward) / 100.0)) else started
+    estimates.set_own(edit tree, at, own)
     expect estimates == Estimates.new(tree, 3)
   }
 }

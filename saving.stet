@@ -86,8 +86,7 @@ fn Search.restore_waiting(edit self, waiting: Waiting) -> Bool {
   if not has_room(@tree, 1, @suggested) { return false }
   proof tree.the_root_has_the_most_trials(@tree)
 
-  @tree.set_own(box, @tree.nodes[box].own.with_trial())
-  @estimates.update(@tree, box)
+  @estimates.set_own(edit @tree, box, @tree.nodes[box].own.with_trial())
   @waiting[id] = box
   true
 }

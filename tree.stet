@@ -54,14 +54,27 @@ internal fn Tree.new(take whole: Region, options: Options) -> Tree {
 internal fn Tree.set_own(edit self, at: Size, own: Tally) {
   proved require at < @nodes.size and own.results >= @nodes[at].own.results
   proved require @nodes[0].total.trials - @nodes[at].own.trials + own.trials <= Int.max_value()
-  claim @nodes[0].total.trials
-    == (old @nodes)[0].total.trials + own.trials - (old @nodes)[at].own.trials
+  claim @has_set_own(old self, at, own)
+  claim differs_only_around(old @nodes, @nodes, at)
 
   proof the_root_has_the_most_trials(self)
   recount(edit @nodes, at, own)
   if @nodes[at].is_leaf() and own.results >= @nodes[at].required_results {
     split(edit @nodes, at, @options)
   }
+}
+
+// Whether this is the tree from before, with one box's own tally replaced and no other.
+internal spec fn Tree.has_set_own(self, before: Tree, changed: Size, own: Tally) -> Bool {
+  changed < before.nodes.size <= @nodes.size
+    and @nodes[0].total.trials
+      == before.nodes[0].total.trials + own.trials - before.nodes[changed].own.trials
+    and every at, node in @nodes {
+      identical(
+        node.own,
+        if at == changed { own } else { before.nodes.get(at)?.own else Tally.empty() },
+      )
+    }
 }
 
 // Sets a box's own tally, and works out the totals again from there up to the root.
@@ -75,6 +88,7 @@ fn recount(edit nodes: List<Node>, from: Size, own: Tally) {
   claim every at in 0..nodes.size { adds_up(nodes, at) }
   claim terminates
   claim are_the_same_boxes(old nodes, nodes)
+  claim differs_only_around(old nodes, nodes, from)
   claim nodes[0].total.trials
     == (old nodes)[0].total.trials + own.trials - (old nodes)[from].own.trials
   claim every at, node in nodes {
@@ -91,6 +105,11 @@ fn recount(edit nodes: List<Node>, from: Size, own: Tally) {
     invariant every other in 0..nodes.size { other == at or adds_up(nodes, other) }
     invariant every other in 0..=at { nodes[other].total.trials == before[other].total.trials }
     invariant trials_of_parts(nodes, at) == nodes[at].total.trials + added
+    invariant every other in 0..nodes.size {
+      if is_inside(old nodes, at, other) { is_inside(old nodes, from, other) }
+    }
+
+    invariant differs_only_around(old nodes, nodes, from)
 
     nodes[at].total = nodes[at].own.plus(children_tally(nodes, at))
     at = nodes[at].parent else break
@@ -153,6 +172,30 @@ spec fn trials_of_parts(nodes: [Node], at: Int) -> Int {
   node.own.trials
     + (nodes.get(lower)?.total.trials else 0)
     + (nodes.get(upper)?.total.trials else 0)
+}
+
+// Whether `inner` is `outer`, or one of the boxes that it has been cut into.
+internal spec fn is_inside(nodes: [Node], inner: Int, outer: Int) -> Bool {
+  decreases inner
+
+  if inner == outer { return true }
+  node = nodes.get(inner) else return false
+  parent = node.parent else return false
+  parent < inner and is_inside(nodes, parent, outer)
+}
+
+// Only the boxes that hold the changed one have other totals or children, and a new box is a leaf.
+internal spec fn differs_only_around(before: [Node], after: [Node], changed: Int) -> Bool {
+  before.size <= after.size and every at, node in after {
+    if at < before.size {
+      identical(node.region, before[at].region)
+        and node.parent == before[at].parent
+        and (is_inside(before, changed, at)
+          or (identical(node.total, before[at].total) and node.children == before[at].children))
+    } else {
+      node.is_leaf()
+    }
+  }
 }
 
 // Nothing differs but the tallies.

@@ -10,7 +10,7 @@ must not panic
 
 part laws, saving
 
-import ./optimism { Estimates }
+import ./optimism { Estimates, is_most_promising }
 import ./region { is_in_ranges }
 import ./scoring { age_after }
 import ./tally
@@ -78,7 +78,7 @@ pub type Search {
     @tree.nodes[0].region.contains(point) == is_in_ranges(point, @ranges)
   }
   claim @tree.nodes[0].total.trials <= @suggested <= last_id
-  claim @estimates.fits(@tree)
+  claim @estimates.are_current(@tree)
   claim every id, at in @waiting { 1 <= id <= @suggested and at < @tree.nodes.size }
   claim every at, node in @tree.nodes {
     node.own.waiting() == @waiting.values().count(each => each == at)
@@ -133,6 +133,7 @@ pub fn Search.suggest(edit self) -> Suggestion fails OutOfIds {
       and (old self).boxes().get(at) is some(box)
       and box.is_leaf()
       and box.region.contains(result.values)
+      and is_most_promising((old self).tree, at, age_after(result.id))
   }
 
   claim if succeeds { has_the_same_other_trials(old self, self, result.id) }
@@ -154,8 +155,7 @@ pub fn Search.suggest(edit self) -> Suggestion fails OutOfIds {
   proof tree.leaves_cover_the_root(@tree, values)
   proof tree.the_root_has_the_most_trials(@tree)
 
-  @tree.set_own(at, @tree.nodes[at].own.with_trial())
-  @estimates.update(@tree, at)
+  @estimates.set_own(edit @tree, at, @tree.nodes[at].own.with_trial())
   @waiting[id] = at
   @suggested = id
   Suggestion { id, values }
@@ -180,8 +180,7 @@ pub fn Search.report(edit self, id: Int, reward: F64) fails TrialError {
   if not reward.is_finite() { fail :reward_not_finite(id) }
   proof tree.the_root_has_the_most_trials(@tree)
 
-  @tree.set_own(at, @tree.nodes[at].own.with_result(reward))
-  @estimates.update(@tree, at)
+  @estimates.set_own(edit @tree, at, @tree.nodes[at].own.with_result(reward))
   _ = @waiting.swap_remove(id)
 }
 
@@ -199,8 +198,7 @@ pub fn Search.cancel(edit self, id: Int) fails TrialError {
   claim every at in 0..@boxes().size { has_the_same_results(old self, self, at) }
 
   at = @box_of_trial(id)
-  @tree.set_own(at, @tree.nodes[at].own.without_trial())
-  @estimates.update(@tree, at)
+  @estimates.set_own(edit @tree, at, @tree.nodes[at].own.without_trial())
   _ = @waiting.swap_remove(id)
 }
 
