@@ -1,8 +1,9 @@
 // The search at the limits of floating point.
 
+import bytes
 import json
 import random
-import zoom { Options, Range, Search }
+import zoom { Options, Range, Search, Tally }
 
 const most = F64.max_value()
 const least = 5e-324
@@ -38,4 +39,45 @@ test "it keeps suggesting once the best box is too narrow to split" {
 
   expect search.best() is some(best) and best.values == [0.0] and best.region.size() == 0.0
   expect search.suggest().values[0] <= least
+}
+
+type Finite = F64 where it.is_finite()
+type Ends = List<(Finite, Finite)> where 1 <= it.size <= 3
+type Positive = F64 where it.is_finite() and it > 0.0
+type MinResults = Int where it >= 1
+
+// Bits, since == would let a zero lose its sign.
+fn exact(tally: Tally) -> (Int, Int, u64?) {
+  (tally.trials, tally.results, tally.average.map(average => average.bits()))
+}
+
+fn expect_same(restored: Search, search: Search) {
+  expect restored.ranges == search.ranges and restored.options() == search.options()
+  expect restored.boxes().size == search.boxes().size
+  for at, box in search.boxes() {
+    other = restored.boxes()[at]
+    expect other.region.center() == box.region.center() and other.children == box.children
+    expect exact(other.own) == exact(box.own) and exact(other.total) == exact(box.total)
+  }
+}
+
+// A trial whose reward is none goes on waiting.
+test "a search of any numbers is read back exactly" (
+  ends: Ends,
+  noise: Positive?,
+  steepness: Positive,
+  min_results: MinResults?,
+  rewards: List<Finite?>,
+) {
+  ranges = ends.map(((a, b)) => Range { low: min(a, b), high: max(a, b) })
+  options = Options { noise: noise else 0.0, steepness, min_results: min_results else 1 }
+  var search = Search.new(ranges, options)
+  for outcome in rewards {
+    id = search.suggest().id
+    if outcome is some(reward) { search.report(id, reward) }
+  }
+
+  expect_same(json.decode<Search>(json.encode(search)), search)
+  from_bytes = bytes.try_decode<Search>(bytes.encode(search)) else panic("the bytes should be read")
+  expect_same(from_bytes, search)
 }

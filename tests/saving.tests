@@ -111,6 +111,12 @@ test "a state that no search could be in is refused" {
   expect json.try_decode<Search>(saved.replace(right, wrong)) is none
 }
 
+test "more results than suggestions are refused, even when no trial is waiting" {
+  settled = saved.replace(`{"id":2,"box":1}`, "")
+  expect json.try_decode<Search>(settled.replace(`"suggested":3`, `"suggested":2`)) is not none
+  expect json.try_decode<Search>(settled.replace(`"suggested":3`, `"suggested":1`)) is none
+}
+
 test "a trial that waits twice is refused" {
   roomy = saved.replace(`"suggested":3`, `"suggested":9`)
   expect json.try_decode<Search>(roomy.replace(`"box":1}`, `"box":1},{"id":9,"box":3}`)) is not none

@@ -1,0 +1,51 @@
+// The largest search that the README speaks of: a million trials, over ten settings. Its saved
+// forms are far longer than any that the other tests make, so a reader's limits would show here.
+
+import bytes
+import json
+import random
+import zoom { Options, Range, Search }
+
+const trials = 1_000_000
+const batch_size = 100
+
+fn grown_search() -> Search {
+  ranges = List.filled(10, Range { low: 0.0, high: 1.0 })
+  var search = Search.new(ranges, Options { noise: 0.1, steepness: 1.0 }), rng = random.new(1)
+  for _ in 0..trials / batch_size {
+    var batch = List.filled_by(batch_size, _ => search.suggest())
+    rng.shuffle(edit batch)
+    for trial in batch {
+      distance = trial.values.sum(value => (value - 0.3).abs()) / 10.0
+      search.report(trial.id, 0.1 * rng.normal() - distance)
+    }
+  }
+
+  search
+}
+
+fn check_same(edit original: Search, take restored: Search) {
+  if restored.boxes().size != original.boxes().size { panic("it has other boxes") }
+  for at, box in original.boxes() {
+    other = restored.boxes()[at]
+    if other.region.center() != box.region.center() { panic("box {at} has moved") }
+    if other.total.trials != box.total.trials or other.total.average != box.total.average {
+      panic("box {at} has another tally")
+    }
+  }
+
+  for _ in 0..batch_size {
+    if restored.suggest() != original.suggest() { panic("it suggests other values") }
+  }
+}
+
+fn main() {
+  var search = grown_search()
+  if search.boxes()[0].total.results != trials { panic("a result was lost") }
+  from_json = json.decode<Search>(json.encode(search))
+  check_same(edit search, from_json)
+
+  // The first check left trials waiting, so those are saved too.
+  from_bytes = bytes.try_decode<Search>(bytes.encode(search)) else panic("the bytes weren't read")
+  check_same(edit search, from_bytes)
+}
