@@ -55,15 +55,34 @@ This is a form of hierarchical optimistic optimization (Bubeck, Munos, Stoltz an
 It suits a handful of settings whose rewards don't drift over time. A million trials took about a second with two settings. With ten they took five seconds, made two million boxes, and had only narrowed each setting to an eighth of its range.
 
 ## What's proved
-These hold for every search, including one that was read from a file. laws.stet states the first three.
+These hold for every search, including one that was read from a file. laws.stet states those about the tree, and zoom.stet those about the calls.
+
+**The tree**
 - Every point of the ranges is in exactly one leaf, and no other point is in any.
 - A box's trial count is its own trials plus those of its children, and so is its count of results.
 - No box is split before its required number of results has arrived, and that number is at least `min_results`.
-- Every suggestion is in the ranges and in a leaf. The best region's values are in the ranges too.
-- A report is accepted exactly when its trial is waiting and its reward is finite. It adds one result to the box that the trial came from, and that trial can't be reported again. A report or a cancel that's refused changes nothing.
+- No call removes a box, or changes its position or its region. Every average is finite.
+
+**The calls**
+- Every suggestion is in the ranges and in a leaf. At no split on the way to that leaf does the other half have a higher optimistic estimate, worked out afresh from the tree.
+- `suggest` adds exactly one trial, to that leaf. It only fails once 2^56 ids have been given out.
+- A report is accepted exactly when its trial is waiting and its reward is finite. It adds one result to the box that the trial came from, and that trial can't be reported again.
+- A box's first reward becomes its own average, and a later one leaves that average between the reward and where it was. Every other box's own results and average stay exactly as they were, and `suggest` and `cancel` change none.
+- A cancel is accepted exactly when its trial is waiting. It takes exactly one trial away, from the box that it came from.
+- Every other trial that was waiting goes on waiting, for the same box. A call that's refused changes nothing.
+- There's a best region as soon as there's a result. It's one of the boxes, with that box's center, average and number of results, and no box has a higher pessimistic estimate. Its values are in the ranges.
+- The package's code never panics. That includes turning any search into its saved form, and growing a search again from any saved form.
+
+## Where the proofs stop
+- They take the formulas as they're written: a box's size, its score, its pessimistic estimate and its required results. A slip in one would leave every claim true.
+- They don't say how far a reward moves an average, or how a box's average combines those of the boxes inside it.
+- They say that a search which is read keeps the rules, but not that a saved search is accepted, or is the same search again.
+- They assume that Stet's own libraries work, including its JSON and bytes, and don't cover running out of memory.
 
 ## What's only tested
-- The averages, the formula for the required results, that a box is split as soon as it has them, the choice of leaf and the choice of the best region. These are compared with a plain model.
+- The formulas, the averages, which side is halved, and that a box is split as soon as it has its results. These are compared with a plain model, whose runs have late and canceled trials, fixed settings, sides too narrow to halve, and saves and restores. Ties have their own examples.
 - That it finds the peak of several known problems, with rewards that are late and out of order.
-- That a restored search goes on exactly as the original would.
-- That extreme ranges, options and rewards don't make it panic. Some indexes and counts are checked at run time, and the proofs are about calls that return.
+- That a saved search is read back exactly, and goes on as the original would. That's tried with extreme numbers, at the last id, with a million trials (test/million.stet), and on what the first version saved.
+- That a saved search whose counts, boxes or ids don't fit together is refused, and not mended.
+
+No rule is left to a check at run time, apart from the checks on what you pass in or read from a file.
