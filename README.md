@@ -60,10 +60,11 @@ These hold for every search, including one that was read from a file. laws.stet 
 **The tree**
 - Every point of the ranges is in exactly one leaf, and no other point is in any.
 - A box's trial count is its own trials plus those of its children, and so is its count of results.
-- No box is split before its required number of results has arrived, and that number is at least `min_results`.
+- No box is split before its required number of results has arrived, and that number is at least `min_results`. A box that has them has been split, if it can be halved.
 - No call removes a box, or changes its position or its region. Every average is finite.
 
 **The calls**
+- `Search.new` accepts exactly those ranges and options that make sense: at least one range, finite ends in order, a finite `noise` of at least 0, a finite `steepness` above 0, and a `min_results` of at least 1.
 - Every suggestion is in the ranges and in a leaf. At no split on the way to that leaf does the other half have a higher optimistic estimate, worked out afresh from the tree.
 - `suggest` adds exactly one trial, to that leaf. It only fails once 2^56 ids have been given out.
 - A report is accepted exactly when its trial is waiting and its reward is finite. It adds one result to the box that the trial came from, and that trial can't be reported again.
@@ -74,13 +75,13 @@ These hold for every search, including one that was read from a file. laws.stet 
 - The package's code never panics. That includes turning any search into its saved form, and growing a search again from any saved form.
 
 ## Where the proofs stop
-- They take the formulas as they're written: a box's size, its score, its pessimistic estimate and its required results. A slip in one would leave every claim true.
+- They take the formulas as they're written: a side's middle (and so whether it can be halved), a box's size, its score, its pessimistic estimate and its required results. A slip in one would leave every claim true.
 - They don't say how far a reward moves an average, or how a box's average combines those of the boxes inside it.
 - They say that a search which is read keeps the rules, but not that a saved search is accepted, or is the same search again.
 - They assume that Stet's own libraries work, including its JSON and bytes, and don't cover running out of memory.
 
 ## What's only tested
-- The formulas, the averages, which side is halved, and that a box is split as soon as it has its results. These are compared with a plain model, whose runs have late and canceled trials, fixed settings, sides too narrow to halve, and saves and restores. Ties have their own examples.
+- The formulas, the averages, and which side is halved. These are compared with a plain model, whose runs have late and canceled trials, fixed settings, sides too narrow to halve, and saves and restores. Ties have their own examples.
 - That it finds the peak of several known problems, with rewards that are late and out of order.
 - That a saved search is read back exactly, and goes on as the original would. That's tried with extreme numbers, at the last id, with a million trials (test/million.stet), and on what the first version saved.
 - That a saved search whose counts, boxes or ids don't fit together is refused, and not mended.

@@ -30,8 +30,27 @@ pub proof fn trial_counts_add_up(search: Search) {
   }
 }
 
+pub proof fn result_counts_add_up(search: Search) {
+  spec boxes = search.boxes()
+  claim every box in boxes {
+    box.total.results
+      == box.own.results + match box.children {
+        some((lower, upper)) => boxes[lower].total.results + boxes[upper].total.results
+        none => 0
+      }
+  }
+}
+
 pub proof fn no_box_is_split_early(search: Search) {
   claim every box in search.boxes() {
     box.is_leaf() or box.own.results >= box.required_results >= search.options().min_results
+  }
+}
+
+pub proof fn no_box_is_split_late(search: Search) {
+  claim every box in search.boxes() {
+    if box.own.results >= box.required_results and box.region.can_be_halved() {
+      box.children is not none
+    }
   }
 }

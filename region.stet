@@ -69,6 +69,7 @@ pub fn Region.center(self) -> List<F64> {
 // wins a tie.
 fn Region.widest_setting(self) -> Size? {
   claim if result is some(at) { at < @spans.size and @spans[at].halfway() is not none }
+  claim (result is not none) == @can_be_halved()
 
   var widest: Size? = none
   for at, span in @spans {
@@ -90,6 +91,7 @@ pub fn Region.size(self) -> F64 {
 internal fn Region.halves(self) -> (Region, Region)? {
   // A list of boxes can't be longer than this, and it leaves room to count one more halving.
   proved require @is_halved_at_most(1 << 48)
+  claim (result is not none) == @can_be_halved()
   claim if result is some((lower, upper)) { @is_cut_into(lower, upper) }
 
   at = try @widest_setting()
@@ -100,6 +102,11 @@ internal fn Region.halves(self) -> (Region, Region)? {
   lower.spans[at] = Span { low: span.low, high: middle, includes_high: false, halvings }
   upper.spans[at] = Span { ..span, low: middle, halvings }
   (lower, upper)
+}
+
+// Whether some side has a number halfway between its ends.
+pub spec fn Region.can_be_halved(self) -> Bool {
+  any span in @spans { span.halfway() is not none }
 }
 
 internal spec fn Region.is_halved_at_most(self, times: Int) -> Bool {

@@ -41,6 +41,9 @@ internal type Tree { pub readonly options: Options, pub readonly nodes: List<Nod
   }
   claim every node in @nodes { node.is_leaf() or node.own.results >= node.required_results }
   claim every node in @nodes {
+    if node.is_leaf() and node.region.can_be_halved() { node.own.results < node.required_results }
+  }
+  claim every node in @nodes {
     node.required_results == @options.required_results(node.region.size())
   }
 

@@ -99,6 +99,15 @@ pub type Search {
   }
 
 pub fn Search.new(ranges: [Range], options: Options) -> Search fails SetupError {
+  claim succeeds
+    == (ranges.size > 0
+      and (every range in ranges {
+        range.low.is_finite() and range.high.is_finite() and range.low <= range.high
+      })
+      and 0.0 <= options.noise < F64.infinity()
+      and 0.0 < options.steepness < F64.infinity()
+      and options.min_results >= 1)
+  claim if succeeds { result.boxes().size == 1 and trials(result) == 0 }
   claim if succeeds {
     identical(result.ranges, ranges) and identical(result.options(), options)
   }
