@@ -18,7 +18,6 @@ internal fn Estimates.new(tree: Tree, age: Int) -> Estimates {
 
   var estimates = Estimates { age, ceilings: List.filled(tree.nodes.size, F64.infinity()) }
   for at in reverse 0..tree.nodes.size {
-    invariant estimates.age == age and estimates.fits(tree)
     invariant every other, node in tree.nodes {
       if other >= at or node.is_leaf() { estimates.is_current(tree, other) }
     }
@@ -74,10 +73,16 @@ internal fn Estimates.most_promising_leaf(self, tree: Tree) -> Size {
   var at: Size = 0
   while tree.nodes[at].children is some((lower, upper)) {
     decreases tree.nodes.size - at
+
+    // Each step down has taken a half that's at least as promising as the other.
     invariant at < tree.nodes.size and is_most_promising(tree, at, @age)
 
-    proof estimate_is_optimistic(self, tree, lower)
-    proof estimate_is_optimistic(self, tree, upper)
+    // The remembered estimates of both halves are the true ones.
+    proof {
+      estimate_is_optimistic(self, tree, lower)
+      estimate_is_optimistic(self, tree, upper)
+    }
+
     at = if @rank(tree, upper) > @rank(tree, lower) { upper } else { lower }
   }
 
@@ -128,6 +133,8 @@ fn parents_average(tree: Tree, at: Size) -> F64 {
   proved require 0 < at < tree.nodes.size
 
   parent = tree.nodes[at].parent else panic("the root is never scored")
+
+  // The parent needed results of its own to be split, and its total includes them.
   prove tree.nodes[parent].own.results > 0 and adds_up(tree.nodes, parent)
   tree.nodes[parent].total.average else panic("a box that has been split has results")
 }

@@ -104,15 +104,12 @@ fn recount(edit nodes: List<Node>, from: Size, own: Tally) {
   var at = from
   loop {
     decreases at
-    invariant at < nodes.size and are_the_same_boxes(before, nodes)
     invariant every other in 0..nodes.size { other == at or adds_up(nodes, other) }
     invariant every other in 0..=at { nodes[other].total.trials == before[other].total.trials }
     invariant trials_of_parts(nodes, at) == nodes[at].total.trials + added
     invariant every other in 0..nodes.size {
       if is_inside(old nodes, at, other) { is_inside(old nodes, from, other) }
     }
-
-    invariant differs_only_around(old nodes, nodes, from)
 
     nodes[at].total = nodes[at].own.plus(children_tally(nodes, at))
     at = nodes[at].parent else break

@@ -20,10 +20,5 @@ proof fn is_counted_in_the_root(tree: Tree, at: Int) {
   decreases at
   claim tree.nodes[at].own.trials <= tree.nodes[at].total.trials <= tree.nodes[0].total.trials
 
-  prove adds_up(tree.nodes, at)
-
-  if tree.nodes[at].parent is some(parent) {
-    is_counted_in_the_root(tree, parent)
-    prove adds_up(tree.nodes, parent)
-  }
+  if tree.nodes[at].parent is some(parent) { is_counted_in_the_root(tree, parent) }
 }

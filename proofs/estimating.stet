@@ -14,8 +14,6 @@ proof fn estimate_is_optimistic(estimates: Estimates, tree: Tree, at: Size) {
   decreases tree.nodes.size - at
   claim identical(estimates.estimate(tree, at), optimistic(tree, at, estimates.age))
 
-  prove estimates.is_current(tree, at)
-
   if tree.nodes[at].children is some((lower, upper)) {
     estimate_is_optimistic(estimates, tree, lower)
     estimate_is_optimistic(estimates, tree, upper)
