@@ -111,6 +111,17 @@ test "a state that no search could be in is refused" {
   expect json.try_decode<Search>(saved.replace(right, wrong)) is none
 }
 
+test "a search is refused if a box that was split has too few results, and others would shift" {
+  text = `{"ranges":[{"low":0,"high":8}],"options":{"noise":0,"steepness":1,"min_results":1},`
+    + `"suggested":7,"measured":[{"box":0,"results":2,"average":0},`
+    + `{"box":1,"results":1,"average":1},{"box":2,"results":2,"average":0},`
+    + `{"box":3,"results":1,"average":2}],"waiting":[]}`
+  expect json.decode<Search>(text).best() is some(best) and best.values == [1.0]
+
+  // Box 1 would stay a leaf, so box 3 would be a half of box 2, with its center at 5.
+  expect json.try_decode<Search>(text.replace(`"min_results":1`, `"min_results":2`)) is none
+}
+
 test "more results than suggestions are refused, even when no trial is waiting" {
   settled = saved.replace(`{"id":2,"box":1}`, "")
   expect json.try_decode<Search>(settled.replace(`"suggested":3`, `"suggested":2`)) is not none
