@@ -122,6 +122,54 @@ test "a search is refused if a box that was split has too few results, and other
   expect json.try_decode<Search>(text.replace(`"min_results":1`, `"min_results":2`)) is none
 }
 
+// A search with late rewards, so that its boxes have uneven counts and some trials are still out.
+fn search_in_progress(seed: u32) -> Search {
+  var search = Search.new([Range { low: 0.0, high: 8.0 }], Options { noise: 0.1, steepness: 1.0 })
+  var rng = random.new(seed), out = List<Int>()
+  for _ in 0..rng.below(60) {
+    out.push(search.suggest().id)
+    while not out.is_empty() and rng.chance(0.5) {
+      search.report(out.swap_remove(rng.below(out.size)), rng.float())
+    }
+  }
+
+  search
+}
+
+// Where the trials are, with the average that they earned there and how many are still out.
+fn places_of_trials(search: Search) -> List<(List<F64>, F64?, Int)> {
+  search.boxes()
+    .filter(box => box.own.trials > 0)
+    .map(box => (box.region.center(), box.own.average, box.own.waiting()))
+}
+
+type Few = Int where 1 <= it <= 4
+
+// Anything that has a say in whether a box is split. A u8 picks one of the measured boxes.
+type Change = noise(Few) | steepness(Few) | min_results(Few) | results(u8, Few)
+
+test "a changed file is refused, or has every trial where it was" (
+  seed: u32,
+  changes: List<Change>,
+) {
+  search = search_in_progress(seed)
+  for change in changes {
+    var file = search.stand_in()
+    match change {
+      :noise(n) => file.options.noise = F64(n - 1) / 10.0
+      :steepness(n) => file.options.steepness = F64(n) / 2.0
+      :min_results(n) => file.options.min_results = n
+      :results(pick, n) => if not file.measured.is_empty() {
+        file.measured[Int(pick) % file.measured.size].results = n
+      }
+    }
+
+    if Search.from_stand_in(file) is some(read_back) {
+      expect places_of_trials(read_back) == places_of_trials(search)
+    }
+  }
+}
+
 test "more results than suggestions are refused, even when no trial is waiting" {
   settled = saved.replace(`{"id":2,"box":1}`, "")
   expect json.try_decode<Search>(settled.replace(`"suggested":3`, `"suggested":2`)) is not none
