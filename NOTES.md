@@ -28,4 +28,5 @@
 - A reward that arrives after its box was split stays with that box, and doesn't go to a child.
 - A trial waits until it's reported or canceled, and never times out. A reward that isn't finite is refused, and its trial goes on waiting.
 - A canceled trial leaves every box's counts, but still counts as a suggestion in t.
-- A saved search whose counts, boxes or ids don't fit together is refused.
+- A saved search is refused if its ranges or options are invalid, it has more trials than suggestions, it lists a box or an id twice, it names a box that doesn't exist or an id that wasn't given out, or a box that it lists as measured has no results or an average that isn't finite.
+- It's also refused if a box that was split has too few results for its options, and that would move a result or a waiting trial to another region.

@@ -12,8 +12,8 @@ pub data Saved {
   ranges: List<Range>,
   options: Options,
   suggested: Size,
-  // In an order that splits the boxes as they were split before, so that each gets its old
-  // position.
+  // The boxes that have been split come first, in the order of their splits, so that each box gets
+  // its old position.
   measured: List<Measured>,
   waiting: List<Waiting>,
 }
@@ -48,6 +48,9 @@ pub Search is StandIn {
   fn from_stand_in(take saved: Saved) -> Search? {
     fresh = Search.new(saved.ranges, saved.options) catch _ { return none }
     boxes = try regrow(fresh.tree, saved.measured, saved.suggested)
+    if not saved.measured.all(each => saved.is_in_place(each.box, boxes)) { return none }
+    if not saved.waiting.all(each => saved.is_in_place(each.box, boxes)) { return none }
+
     estimates = Estimates.new(boxes, age_after(saved.suggested))
     var search = Search { ranges: fresh.ranges, tree: boxes, estimates, suggested: saved.suggested }
     for waiting in saved.waiting {
@@ -78,6 +81,17 @@ fn regrow(take boxes: Tree, measured: [Measured], suggested: Size) -> Tree? {
   }
 
   boxes
+}
+
+// Whether a position in the regrown tree is a half of the same box as when it was saved. If a box
+// no longer has the results to be split, later boxes shift, and would get another region's trials.
+fn Saved.is_in_place(self, box: Size, regrown: Tree) -> Bool {
+  if box == 0 { return true }
+  node = regrown.nodes.get(box) else return false
+
+  // The first split made boxes 1 and 2, the second made 3 and 4, and so on.
+  split = @measured.get((box - 1) / 2) else return false
+  node.parent == split.box
 }
 
 fn Search.restore_waiting(edit self, waiting: Waiting) -> Bool {

@@ -170,6 +170,14 @@ test "a changed file is refused, or has every trial where it was" (
   }
 }
 
+test "a file whose boxes now need fewer results is still read" (seed: u32) {
+  search = search_in_progress(seed)
+  var file = search.stand_in()
+  file.options.noise = each(0.1, 0.05, 0.0)
+  expect Search.from_stand_in(file) is some(read_back)
+    and places_of_trials(read_back) == places_of_trials(search)
+}
+
 test "more results than suggestions are refused, even when no trial is waiting" {
   settled = saved.replace(`{"id":2,"box":1}`, "")
   expect json.try_decode<Search>(settled.replace(`"suggested":3`, `"suggested":2`)) is not none
