@@ -66,7 +66,7 @@ These hold for every search, including one that was read from a file. laws.stet 
 **The calls**
 - `Search.new` accepts exactly those ranges and options that make sense: at least one range, finite ends in order, a finite `noise` of at least 0, a finite `steepness` above 0, and a `min_results` of at least 1.
 - Every suggestion is in the ranges and in a leaf. At no split on the way to that leaf does the other half have a higher optimistic estimate, worked out afresh from the tree.
-- `suggest` adds exactly one trial, to that leaf. It only fails once 2^56 ids have been given out.
+- `suggest` adds exactly one trial, to that leaf. Its ids count up by one from 1, and go on from where they were in a search that's saved and read. It only fails once 2^56 ids have been given out.
 - A report is accepted exactly when its trial is waiting and its reward is finite. It adds one result to the box that the trial came from, and that trial can't be reported again.
 - A box's first reward becomes its own average, and a later one leaves that average between the reward and where it was. Every other box's own results and average stay exactly as they were, and `suggest` and `cancel` change none.
 - A cancel is accepted exactly when its trial is waiting. It takes exactly one trial away, from the box that it came from.

@@ -29,6 +29,7 @@ pub Search is StandIn {
   fn stand_in(self) -> Saved {
     // Every search can be saved.
     claim never panics
+    claim result.suggested == @suggested
 
     proof tree.the_root_has_the_most_trials(@tree)
     nodes = @tree.nodes
@@ -46,6 +47,8 @@ pub Search is StandIn {
   rejection = "isn't a state that a search can be in"
 
   fn from_stand_in(take saved: Saved) -> Search? {
+    claim if result is some(search) { search.suggested == (old saved).suggested }
+
     fresh = Search.new(saved.ranges, saved.options) catch _ { return none }
     boxes = try regrow(fresh.tree, saved.measured, saved.suggested)
     if not saved.measured.all(each => saved.is_in_place(each.box, boxes)) { return none }
@@ -54,6 +57,8 @@ pub Search is StandIn {
     estimates = Estimates.new(boxes, age_after(saved.suggested))
     var search = Search { ranges: fresh.ranges, tree: boxes, estimates, suggested: saved.suggested }
     for waiting in saved.waiting {
+      invariant search.suggested == saved.suggested
+
       if not search.restore_waiting(waiting) { return none }
     }
 
@@ -95,6 +100,8 @@ fn Saved.is_in_place(self, box: Size, regrown: Tree) -> Bool {
 }
 
 fn Search.restore_waiting(edit self, waiting: Waiting) -> Bool {
+  claim @suggested == old @suggested
+
   Waiting { id, box } = waiting
   if box >= @tree.nodes.size or not 1 <= id <= @suggested or @waiting.has(id) { return false }
   if not has_room(@tree, 1, @suggested) { return false }

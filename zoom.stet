@@ -107,7 +107,10 @@ pub fn Search.new(ranges: [Range], options: Options) -> Search fails SetupError 
       and 0.0 <= options.noise < F64.infinity()
       and 0.0 < options.steepness < F64.infinity()
       and options.min_results >= 1)
-  claim if succeeds { result.boxes().size == 1 and trials(result) == 0 }
+  claim if succeeds {
+    result.boxes().size == 1 and trials(result) == 0 and result.suggested == 0
+  }
+
   claim if succeeds {
     identical(result.ranges, ranges) and identical(result.options(), options)
   }
@@ -132,6 +135,7 @@ pub fn Search.is_waiting_for(self, id: Int) -> Bool { @waiting.has(id) }
 pub fn Search.suggest(edit self) -> Suggestion fails OutOfIds {
   claim fails == (old @suggested == last_id)
   claim if fails { identical(self, old self) }
+  claim if succeeds { result.id == @suggested == old @suggested + 1 }
   claim if succeeds { is_in_ranges(result.values, @ranges) }
   claim if succeeds {
     not (old self).is_waiting_for(result.id) and @is_waiting_for(result.id)
@@ -175,7 +179,7 @@ pub fn Search.report(edit self, id: Int, reward: F64) fails TrialError {
   claim succeeds == ((old self).is_waiting_for(id) and reward.is_finite())
   claim if succeeds { not @is_waiting_for(id) } else { identical(self, old self) }
   claim has_the_same_other_trials(old self, self, id)
-  claim trials(self) == trials(old self)
+  claim trials(self) == trials(old self) and @suggested == old @suggested
   claim every at, box in @boxes() { box.own.trials == own_tally(old self, at).trials }
   claim if succeeds and (old @waiting).get(id) is some(at) {
     own_tally(self, at).has_gained(reward, own_tally(old self, at))
@@ -200,6 +204,7 @@ pub fn Search.cancel(edit self, id: Int) fails TrialError {
   claim if succeeds { not @is_waiting_for(id) } else { identical(self, old self) }
   claim has_the_same_other_trials(old self, self, id)
   claim if succeeds { trials(self) == trials(old self) - 1 }
+  claim @suggested == old @suggested
   claim every at, box in @boxes() {
     box.own.trials == own_tally(old self, at).trials - one_if((old @waiting).get(id) == at)
   }
