@@ -71,6 +71,7 @@ These hold for every search, including one that was read from a file. laws.stet 
 - A box's first reward becomes its own average, and a later one leaves that average between the reward and where it was. Every other box's own results and average stay exactly as they were, and `suggest` and `cancel` change none.
 - A cancel is accepted exactly when its trial is waiting. It takes exactly one trial away, from the box that it came from.
 - Every other trial that was waiting goes on waiting, for the same box. A call that's refused changes nothing.
+- A report or a cancel is only refused as unknown if its id was never given out, and as settled if it was and no longer waits. A range that `Search.new` names as invalid is invalid.
 - There's a best region as soon as there's a result. It's one of the boxes, with that box's center, average and number of results, and no box has a higher pessimistic estimate. Its values are in the ranges.
 - The package's code never panics. That includes turning any search into its saved form, and growing a search again from any saved form.
 

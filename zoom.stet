@@ -115,6 +115,9 @@ pub fn Search.new(ranges: [Range], options: Options) -> Search fails SetupError 
     identical(result.ranges, ranges) and identical(result.options(), options)
   }
 
+  claim if fails :no_ranges { ranges.size == 0 }
+  claim if fails :invalid_range(at) { ranges.get(at) is some(range) and not range.is_valid() }
+
   if ranges.is_empty() { fail :no_ranges }
   if ranges.find_where(range => not range.is_valid()) is some(at) { fail :invalid_range(at) }
   if options.problem() is some(option) { fail :invalid_option(option) }
@@ -177,6 +180,9 @@ pub fn Search.suggest(edit self) -> Suggestion fails OutOfIds {
 // Gives a trial its reward. If that isn't finite, the trial goes on waiting.
 pub fn Search.report(edit self, id: Int, reward: F64) fails TrialError {
   claim succeeds == ((old self).is_waiting_for(id) and reward.is_finite())
+  claim if fails :unknown_trial(_) { not was_suggested(self, id) }
+  claim if fails :already_settled(_) { was_suggested(self, id) and not @is_waiting_for(id) }
+  claim if fails :reward_not_finite(_) { @is_waiting_for(id) }
   claim if succeeds { not @is_waiting_for(id) } else { identical(self, old self) }
   claim has_the_same_other_trials(old self, self, id)
   claim trials(self) == trials(old self) and @suggested == old @suggested
@@ -201,6 +207,9 @@ pub fn Search.report(edit self, id: Int, reward: F64) fails TrialError {
 // were to blame, report a poor reward instead.
 pub fn Search.cancel(edit self, id: Int) fails TrialError {
   claim succeeds == (old self).is_waiting_for(id)
+  claim if fails :unknown_trial(_) { not was_suggested(self, id) }
+  claim if fails :already_settled(_) { was_suggested(self, id) }
+  claim never fails :reward_not_finite(_)
   claim if succeeds { not @is_waiting_for(id) } else { identical(self, old self) }
   claim has_the_same_other_trials(old self, self, id)
   claim if succeeds { trials(self) == trials(old self) - 1 }
@@ -265,6 +274,8 @@ fn Search.box_of_trial(self, id: Int) -> Size fails TrialError {
   if not 1 <= id <= @suggested { fail :unknown_trial(id) }
   @waiting.get(id) else fail :already_settled(id)
 }
+
+spec fn was_suggested(search: Search, id: Int) -> Bool { 1 <= id <= search.suggested }
 
 // A box that doesn't exist yet has no trials.
 spec fn own_tally(search: Search, at: Int) -> Tally {
