@@ -1,6 +1,8 @@
 # Notes
 
 ## Open questions
+- **Should a search cope with trials that are never reported or canceled?** SPEC.md has a reward for every suggestion. Here a waiting trial lowers its box's uncertainty for as long as it waits. After 100 were lost early on, 16 of 100 searches of one problem were still in the wrong half 500,000 trials later. Limiting that effect, and scoring a box with no results as cautiously as its parent, ended this. But batches of 100 or more then lost up to 2.5 times as much reward. The other way is a timeout, which needs a limit from the user.
+- **Should values that never get a reward go on being suggested?** Here they stay promising. With rewards missing for 30% of a range, over 98% of the trials went there, whether they were canceled or left waiting. The other way is to give up on such a box, which could hide a peak whose rewards are only slow.
 - **Is a trial counted when it's suggested, or when its reward arrives?** SPEC.md speaks of both trials and results. Here a trial counts from its suggestion, and becomes a result when it's reported. Only results let a box split.
 - **How many results does a box require?** SPEC.md gives no number. Here it's enough for two standard errors to fit in the box's allowance for size, and never fewer than the user's minimum.
 - **What is the "best region"?** Here it's the box with the highest pessimistic estimate, so that one lucky reward doesn't win. It may be a box that has been split.
@@ -15,7 +17,7 @@
 7. Every search can be saved, and what's read back goes on as the original would.
 
 ## Other rules
-- Trial ids count up from 1, and aren't reused. An id means something only to the search that gave it out.
+- Trial ids count up from 1, and a search never reuses one. An id means something only to the search that gave it out.
 - Ids end at 2^56, which is the largest count that can be saved. After that `suggest` fails with `OutOfIds` and changes nothing, and the search can still be reported to and saved.
 - A range may be a single value, which fixes that setting. A search needs at least one range.
 - A value on a cut belongs to the upper half.

@@ -44,6 +44,12 @@ demo/main.stet tunes two settings, with eight trials out at a time.
 
 If you're unsure, guess high. Too much `noise` or `steepness` costs extra trials, but too little can settle on the wrong peak. To minimize, negate the reward. For a setting that spans orders of magnitude, search its logarithm.
 
+## Trials that are out
+**Report or cancel every trial.** One that's left waiting goes on counting as if it had been measured, and never times out.
+- Many waiting trials can hide the peak. They make a box's average look certain, so one unlucky reward can keep the search away until they're reported or canceled.
+- Values whose rewards never come, or whose trials are always canceled, end up drawing nearly every trial. Report a poor reward for those.
+- Save the search after `suggest` and before the trial starts. An older save gives the same ids out again, so a reward from before a crash could count for other values.
+
 ## How it searches
 This is a form of hierarchical optimistic optimization (Bubeck, Munos, Stoltz and Szepesvári, "X-Armed Bandits", 2011). A box's average and counts include the boxes inside it.
 
@@ -83,7 +89,7 @@ These hold for every search, including one that was read from a file. laws.stet 
 
 ## What's only tested
 - The formulas, the averages, and which side is halved. These are compared with a plain model, whose runs have late and canceled trials, fixed settings, sides too narrow to halve, and saves and restores. Ties have their own examples.
-- That it finds the peak of several known problems, with rewards that are late and out of order.
+- That it finds the peak of several known problems, with rewards that are late and out of order, and after lost trials have been canceled.
 - That a saved search is read back exactly, and goes on as the original would. That's tried with extreme numbers, at the last id, with a million trials (test/million.stet), and on what the first version saved.
 - That a saved search whose counts, boxes or ids don't fit together is refused, and not mended.
 

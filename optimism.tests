@@ -44,7 +44,7 @@ test "a box is no more promising than the better of its halves" {
   expect choice(tree) == 5
 }
 
-test "a box whose rewards never come doesn't draw every trial" {
+test "a batch is spread over a box with no results and its measured neighbor" {
   var tree = split_tree(0.5)
   measure(edit tree, 2, 0.0)
   for _ in 0..20 { start(edit tree, choice(tree)) }

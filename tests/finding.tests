@@ -72,6 +72,34 @@ test "with no noise it closes in on the exact peak" {
   expect best_values(search)[0].is_near(0.3, 1e-12)
 }
 
+// The peak is 0.9, at 0.1. The upper half has nothing above 0.66.
+fn roof(values: [F64]) -> F64 { 0.9 - 0.6 * (values[0] - 0.1).abs() }
+
+// Each half loses a hundred trials, and then the lower one's first reward is unlucky. While those
+// trials wait, that reward passes for a certain average, and the search stays in the upper half.
+test "it finds the peak again once lost trials are canceled or reported" {
+  var search = Search.new([unit], Options { noise: 0.5, steepness: 0.6 })
+  for _ in 0..3 { search.report(search.suggest().id, roof([0.5])) }
+  lost = List.filled_by(200, _ => search.suggest())
+  for (value, reward) in [(0.25, 0.0), (0.75, 1.0)] {
+    trial = search.suggest()
+    expect trial.values == [value]
+    search.report(trial.id, reward)
+  }
+
+  seed = each(0..5)
+  _ = run(edit search, 5000, 1, seed, roof)
+  expect best_values(search)[0] >= 0.5
+
+  are_canceled = each(true, false)
+  for trial in lost {
+    if are_canceled { search.cancel(trial.id) } else { search.report(trial.id, roof(trial.values)) }
+  }
+
+  _ = run(edit search, 10_000, 1, seed, roof)
+  expect best_values(search)[0].is_near(0.1, 0.1)
+}
+
 test "it copes with rewards that are only wins and losses" {
   var search = Search.new([unit], Options { noise: 0.5, steepness: 1.0 })
   var rng = random.new(each(0..5))
