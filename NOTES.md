@@ -5,7 +5,7 @@
 - **Should values that never get a reward go on being suggested?** Here they stay promising. With rewards missing for 30% of a range, over 98% of the trials went there, whether they were canceled or left waiting. The other way is to give up on such a box, which could hide a peak whose rewards are only slow.
 - **Is a trial counted when it's suggested, or when its reward arrives?** SPEC.md speaks of both trials and results. Here a trial counts from its suggestion, and becomes a result when it's reported. Only results let a box split.
 - **How many results does a box require?** SPEC.md gives no number. Here it's enough for two standard errors to fit in the box's allowance for size, and never fewer than the user's minimum.
-- **What is the "best region"?** Here it's the box with the highest pessimistic estimate, so that one lucky reward doesn't win. It may be a box that has been split.
+- **What is the "best region"?** Here it's the box with the highest pessimistic estimate. It may be a box that has been split, or one with a single result that's far above the rest, even if `min_results` is higher. The other way is to count only boxes that have their required results.
 
 ## Rules that always hold
 1. Every point of my ranges is in exactly one leaf box, and no other point is in any.

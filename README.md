@@ -56,9 +56,9 @@ This is a form of hierarchical optimistic optimization (Bubeck, Munos, Stoltz an
 - **Its score** is its average, plus `steepness × size`, plus `noise × sqrt(2 ln t / trials)`. The size is its widest side, as a share of that setting's range, and t is the next power of two above the number of suggestions.
 - **Its optimistic estimate** is that score, or the higher of its children's estimates if that's less. A suggestion follows the higher estimate down to a leaf, and is that leaf's center.
 - **It's halved** across its widest side once it has `(2 × noise / (steepness × size))²` results of its own, and at least `min_results`.
-- **The best region** has the highest average after both allowances are taken off. It needn't hold the exact peak, and its average tends to flatter it, since it was picked for being high.
+- **The best region** has the highest average after both allowances are taken off. It needn't hold the exact peak, and its average tends to flatter it, since it was picked for being high. Look at its `results`, which can be as few as one.
 
-It suits a handful of settings whose rewards don't drift over time. A million trials took about a second with two settings. With ten they took five seconds, made two million boxes, and had only narrowed each setting to an eighth of its range.
+It suits a handful of settings whose rewards don't drift over time. A million trials with a `noise` of a tenth of the `steepness` took one to three seconds with two settings. With ten they took five seconds, made two million boxes, and had only narrowed each setting to a quarter or an eighth of its range. With a `noise` of 0 the tree gets much deeper, and a trial took up to 0.4 ms. `best()` looks at every box.
 
 ## What's proved
 These hold for every search, including one that was read from a file. laws.stet states those about the tree, and zoom.stet those about the calls.
@@ -84,13 +84,13 @@ These hold for every search, including one that was read from a file. laws.stet 
 ## Where the proofs stop
 - They take the formulas as they're written: a side's middle (and so whether it can be halved), a box's size, its score, its pessimistic estimate and its required results. A slip in one would leave every claim true.
 - They don't say how far a reward moves an average, or how a box's average combines those of the boxes inside it.
-- They say that a search which is read keeps the rules, but not that a saved search is accepted, or is the same search again.
+- They say that a search which is read keeps the rules and its count of ids, but not that a saved search is accepted, or is otherwise the same search again.
 - They assume that Stet's own libraries work, including its JSON and bytes, and don't cover running out of memory.
 
 ## What's only tested
 - The formulas, the averages, and which side is halved. These are compared with a plain model, whose runs have late and canceled trials, fixed settings, sides too narrow to halve, and saves and restores. Ties have their own examples.
 - That it finds the peak of several known problems, with rewards that are late and out of order, and after lost trials have been canceled.
 - That a saved search is read back exactly, and goes on as the original would. That's tried with extreme numbers, at the last id, with a million trials (test/million.stet), and on what the first version saved.
-- That a saved search whose counts, boxes or ids don't fit together is refused, and not mended.
+- That a damaged file is refused in the cases that NOTES.md lists, and that a change to its options or to a count never moves a trial to another region. Other damage can go unnoticed, such as a changed average, a waiting trial that names another box, or entries that were dropped or reordered.
 
 No rule is left to a check at run time, apart from the checks on what you pass in or read from a file.

@@ -226,8 +226,7 @@ pub fn Search.cancel(edit self, id: Int) fails TrialError {
 }
 
 // Returns the box with the highest pessimistic estimate, which is its average less both allowances.
-// So one lucky reward doesn't win, and nor does a large box with one good corner. Returns none
-// until a result has arrived.
+// So a box loses by being large, or by having few results. Returns none until a result has arrived.
 pub fn Search.best(self) -> Best? {
   claim (result is none) == @boxes().all(box => box.total.results == 0)
   claim if result is some(best) {

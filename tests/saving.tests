@@ -92,7 +92,7 @@ test "a search that's saved and read at every step goes on just as one that isn'
   }
 }
 
-test "a state that no search could be in is refused" {
+test "a file with invalid options, counts, boxes or ids is refused" {
   (right, wrong) = each(
     (`"high":8`, `"high":-8`),
     (`"steepness":1`, `"steepness":0`),
