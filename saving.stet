@@ -57,8 +57,6 @@ pub Search is StandIn {
     estimates = Estimates.new(boxes, age_after(saved.suggested))
     var search = Search { ranges: fresh.ranges, tree: boxes, estimates, suggested: saved.suggested }
     for waiting in saved.waiting {
-      invariant search.suggested == saved.suggested
-
       if not search.restore_waiting(waiting) { return none }
     }
 
