@@ -86,6 +86,32 @@ test "a well measured box beats one lucky reward" {
   expect search.best() is some(best) and best.values == [0.25] and best.results == 30
 }
 
+// The best region of a search with one setting, as its center, its ends and its count of results.
+fn outline_of_best(search: Search) -> (F64, F64, F64, Int)? {
+  best = try search.best()
+  (best.values[0], best.region.spans[0].low, best.region.spans[0].high, best.results)
+}
+
+test "only a box with min_results results of its own can beat the whole of the ranges" {
+  var search = Search.new([unit], Options { ..usual, min_results: 40 })
+  expect search.best() is none
+  for _ in 0..39 { search.report(search.suggest().id, 0.0) }
+  expect outline_of_best(search) == (0.5, 0.0, 1.0, 39) and search.best()?.average == 0.0
+
+  search.report(search.suggest().id, 0.0)
+  for id in 41..=120 {
+    expect search.suggest() == Suggestion { id, values: [if id % 2 == 1 { 0.25 } else { 0.75 }] }
+  }
+
+  search.report(42, 9.0)
+  for id in 41..=117 by 2 { search.report(id, 1.0) }
+  expect outline_of_best(search) == (0.5, 0.0, 1.0, 80)
+  expect search.best() is some(best) and best.average.is_near(0.6, 1e-12)
+
+  search.report(119, 1.0)
+  expect outline_of_best(search) == (0.25, 0.0, 0.5, 40) and search.best()?.average == 1.0
+}
+
 test "a refusal says what was wrong" {
   expect "{SetupError.no_ranges}" == "there must be at least one range"
   expect "{SetupError.invalid_range(2)}".starts_with("the range at index 2 must")
