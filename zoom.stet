@@ -237,6 +237,12 @@ pub fn Search.best(self) -> Best? {
     any box in @boxes() { describes(best, box) and is_unbeaten(self, box, @boxes()) }
   }
 
+  // It never rests on fewer results than the user trusts, if any box has that many.
+  spec fewest = @options().min_results
+  claim if result is some(best) and (any box in @boxes() { box.own.results >= fewest }) {
+    any box in @boxes() { describes(best, box) and box.own.results >= fewest }
+  }
+
   age = age_after(@suggested)
   var leader: (Size, F64)? = none
   for at, node in @tree.nodes {

@@ -51,8 +51,12 @@ fn Model.uncertainty(self, samples: Int) -> F64 {
   @options.noise * (2.0 * F64(horizon).ln() / F64(samples)).sqrt()
 }
 
+fn Model.own_rewards(self, box: Str) -> List<F64> {
+  @trials.filter(trial => trial.box == box).filter_map(trial => trial.reward)
+}
+
 fn Model.is_split(self, box: Str) -> Bool {
-  results = @trials.count(trial => trial.box == box and trial.reward is not none)
+  results = @own_rewards(box).size
   results >= @options.min_results
     and @sides(box).any(side => side.can_be_halved())
     and 2.0 * @options.noise / F64(results).sqrt() <= @size_allowance(box)
@@ -173,12 +177,14 @@ fn expect_same_waiting(search: Search, model: Model) {
 }
 
 fn expect_same_best(search: Search, model: Model) {
-  measured = model.boxes().filter(box => not model.rewards_in(box).is_empty())
-  expect (search.best() is none) == measured.is_empty()
+  expect (search.best() is none) == model.rewards_in("").is_empty()
   best = search.best() else return
   box = model.box_of(best.region)
   expect best.values == model.center(box)
-  expect measured.all(other => model.pessimistic(box) >= model.pessimistic(other) - rounding)
+  qualifying =
+    model.boxes().filter(other => model.own_rewards(other).size >= model.options.min_results)
+  expect if qualifying.is_empty() { box == "" } else { qualifying.has(box) }
+  expect qualifying.all(other => model.pessimistic(box) >= model.pessimistic(other) - rounding)
   expect best.results == model.rewards_in(box).size
   expect best.average.is_near(model.average(box), rounding)
 }
