@@ -5,7 +5,6 @@
 - **Should values that never get a reward go on being suggested?** Here they stay promising. With rewards missing for 30% of a range, over 98% of the trials went there, whether they were canceled or left waiting. The other way is to give up on such a box, which could hide a peak whose rewards are only slow.
 - **Is a trial counted when it's suggested, or when its reward arrives?** SPEC.md speaks of both trials and results. Here a trial counts from its suggestion, and becomes a result when it's reported. Only results let a box split.
 - **How many results does a box require?** SPEC.md gives no number. Here it's enough for two standard errors to fit in the box's allowance for size, and never fewer than the user's minimum.
-- **What is the "best region"?** Here it's the box with the highest pessimistic estimate. It may be a box that has been split, or one with a single result that's far above the rest, even if `min_results` is higher. The other way is to count only boxes that have their required results.
 
 ## Rules that always hold
 1. Every point of my ranges is in exactly one leaf box, and no other point is in any.
@@ -15,6 +14,7 @@
 5. A reward counts once, for the box that it was suggested from, however late it comes. A report that's refused changes nothing.
 6. Each trial goes where the optimistic estimate is highest.
 7. Every search can be saved, and what's read back goes on as the original would.
+8. The best region has at least `min_results` results of its own whenever any box has.
 
 ## Other rules
 - Trial ids count up from 1, and a search never reuses one. An id means something only to the search that gave it out.

@@ -40,7 +40,7 @@ demo/main.stet tunes two settings, with eight trials out at a time.
 |-|-|
 | `noise` | The standard deviation of the reward at one fixed choice of settings. For rewards between 0 and 1, 0.5 is always enough. |
 | `steepness` | How much the true reward would change from one corner of the ranges to the opposite one, if it kept its steepest slope all the way. |
-| `min_results` | The fewest results that any box needs before it's split. It's 1 unless you say. |
+| `min_results` | The fewest results of its own that a box needs before it's split, or is picked as the best. It's 1 unless you say. |
 
 If you're unsure, guess high. Too much `noise` or `steepness` costs extra trials, but too little can settle on the wrong peak. To minimize, negate the reward. For a setting that spans orders of magnitude, search its logarithm.
 
@@ -56,7 +56,7 @@ This is a form of hierarchical optimistic optimization (Bubeck, Munos, Stoltz an
 - **Its score** is its average, plus `steepness × size`, plus `noise × sqrt(2 ln t / trials)`. The size is its widest side, as a share of that setting's range, and t is the next power of two above the number of suggestions.
 - **Its optimistic estimate** is that score, or the higher of its children's estimates if that's less. A suggestion follows the higher estimate down to a leaf, and is that leaf's center.
 - **It's halved** across its widest side once it has `(2 × noise / (steepness × size))²` results of its own, and at least `min_results`.
-- **The best region** has the highest average after both allowances are taken off. It needn't hold the exact peak, and its average tends to flatter it, since it was picked for being high. Look at its `results`, which can be as few as one.
+- **The best region** has the highest average after both allowances are taken off, among the boxes with at least `min_results` results of their own. Until there's such a box, it's the whole of the ranges. It needn't hold the exact peak, and its average tends to flatter it, since it was picked for being high.
 
 It suits a handful of settings whose rewards don't drift over time. A million trials with a `noise` of a tenth of the `steepness` took one to three seconds with two settings. With ten they took five seconds, made two million boxes, and had only narrowed each setting to a quarter or an eighth of its range. With a `noise` of 0 the tree gets much deeper, and a trial took up to 0.4 ms. `best()` looks at every box.
 
@@ -78,7 +78,8 @@ These hold for every search, including one that was read from a file. laws.stet 
 - A cancel is accepted exactly when its trial is waiting. It takes exactly one trial away, from the box that it came from.
 - Every other trial that was waiting goes on waiting, for the same box. A call that's refused changes nothing.
 - A report or a cancel is only refused as unknown if its id was never given out, and as settled if it was and no longer waits. A range that `Search.new` names as invalid is invalid.
-- There's a best region as soon as there's a result. It's one of the boxes, with that box's center, average and number of results, and no box has a higher pessimistic estimate. Its values are in the ranges.
+- There's a best region as soon as there's a result. It's one of the boxes, with that box's center, average and number of results. Its values are in the ranges.
+- If any box has `min_results` results of its own, so has the best region, and no such box has a higher pessimistic estimate. Otherwise it's the whole of the ranges.
 - The package's code never panics. That includes turning any search into its saved form, and growing a search again from any saved form.
 
 ## Where the proofs stop

@@ -225,49 +225,62 @@ pub fn Search.cancel(edit self, id: Int) fails TrialError {
   _ = @waiting.swap_remove(id)
 }
 
-// Returns the box with the highest pessimistic estimate, which is its average less both allowances.
-// So a box loses by being large, or by having few results. Returns none until a result has arrived.
+// Returns the region that the results support best. It's the whole of the ranges until a box has
+// `min_results` results of its own, and none until a result has arrived.
 pub fn Search.best(self) -> Best? {
   claim (result is none) == @boxes().all(box => box.total.results == 0)
   claim if result is some(best) {
     best.region.contains(best.values) and is_in_ranges(best.values, @ranges)
   }
 
-  claim if result is some(best) {
-    any box in @boxes() { describes(best, box) and is_unbeaten(self, box, @boxes()) }
-  }
-
   // It never rests on fewer results than the user trusts, if any box has that many.
   spec fewest = @options().min_results
-  claim if result is some(best) and (any box in @boxes() { box.own.results >= fewest }) {
-    any box in @boxes() { describes(best, box) and box.own.results >= fewest }
-  }
-
-  age = age_after(@suggested)
-  var leader: (Size, F64)? = none
-  for at, node in @tree.nodes {
-    invariant if leader is some((best_at, highest)) {
-      best_at < at
-        and identical(pessimistic_estimate(@tree.nodes[best_at], @options(), age), some(highest))
-        and is_unbeaten(self, @tree.nodes[best_at], @tree.nodes[..at])
+  claim if result is some(best) {
+    if any box in @boxes() { box.own.results >= fewest } {
+      any box in @boxes() {
+        describes(best, box) and box.own.results >= fewest and is_unbeaten(self, box, @boxes())
+      }
     } else {
-      every box in @tree.nodes[..at] { box.total.results == 0 }
-    }
-
-    estimate = pessimistic_estimate(node, @options(), age) else continue
-    if leader is none or (leader is some((_, highest)) and estimate > highest) {
-      leader = (at, estimate)
+      describes(best, @boxes()[0])
     }
   }
 
-  box = @tree.nodes[(try leader).0]
-  average = box.total.average else panic("only a box with results has an estimate")
+  box = @tree.nodes[@leading_box() else 0]
+  average = try box.total.average
   values = box.region.center()
   proof tree.leaves_cover_the_root(@tree, values)
 
   Best { region: box.region, values, average, results: box.total.results }
 }
 
+// Of the boxes that qualify, returns the one with the highest pessimistic estimate. The older one
+// wins a tie.
+fn Search.leading_box(self) -> Size? {
+  age = age_after(@suggested)
+  var leader: (Size, F64)? = none
+  for at, node in @tree.nodes {
+    invariant if leader is some((best_at, highest)) {
+      best_at < at
+        and qualifies(@tree.nodes[best_at], @options())
+        and identical(pessimistic_estimate(@tree.nodes[best_at], @options(), age), some(highest))
+        and is_unbeaten(self, @tree.nodes[best_at], @tree.nodes[..at])
+    } else {
+      every box in @tree.nodes[..at] { not qualifies(box, @options()) }
+    }
+
+    if not qualifies(node, @options()) { continue }
+    estimate = pessimistic_estimate(node, @options(), age) else continue
+    if leader is none or (leader is some((_, highest)) and estimate > highest) {
+      leader = (at, estimate)
+    }
+  }
+
+  leader?.0
+}
+
+fn qualifies(node: Node, options: Options) -> Bool { node.own.results >= options.min_results }
+
+// A box's average less both allowances. So a box loses by being large, or by having few results.
 fn pessimistic_estimate(node: Node, options: Options, age: Int) -> F64? {
   average = try node.total.average
   average
@@ -304,11 +317,13 @@ spec fn describes(best: Best, box: Node) -> Bool {
     and best.results == box.total.results
 }
 
-// None of the others has a higher pessimistic estimate than this box.
+// None of the others qualifies and has a higher pessimistic estimate than this box.
 spec fn is_unbeaten(search: Search, box: Node, others: [Node]) -> Bool {
   age = age_after(search.suggested)
   pessimistic_estimate(box, search.options(), age) is some(estimate) and every other in others {
-    not (pessimistic_estimate(other, search.options(), age) is some(rival) and rival > estimate)
+    if qualifies(other, search.options()) {
+      not (pessimistic_estimate(other, search.options(), age) is some(rival) and rival > estimate)
+    }
   }
 }
 

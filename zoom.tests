@@ -73,7 +73,7 @@ test "there's no best region until a result arrives" {
   expect search.best() is some(best) and best.values == [0.5] and best.average == -3.0
 }
 
-test "a well measured box beats one lucky reward" {
+test "neither one lucky reward nor thirty good ones are enough when min_results is forty" {
   var search = Search.new([unit], Options { ..usual, min_results: 40 })
   for _ in 0..40 { search.report(search.suggest().id, 0.0) }
   trials = List.filled_by(60, _ => search.suggest())
@@ -83,7 +83,7 @@ test "a well measured box beats one lucky reward" {
 
   search.report(42, 2.0)
   expect search.boxes().map(box => box.own.results) == [40, 30, 1]
-  expect search.best() is some(best) and best.values == [0.25] and best.results == 30
+  expect search.best() is some(best) and best.values == [0.5] and best.results == 71
 }
 
 // The best region of a search with one setting, as its center, its ends and its count of results.
