@@ -112,6 +112,29 @@ test "only a box with min_results results of its own can beat the whole of the r
   expect outline_of_best(search) == (0.25, 0.0, 0.5, 40) and search.best()?.average == 1.0
 }
 
+// Six trials, one at a time, of a reward that peaks at 0.25 and falls away steeply.
+fn search_of_a_steep_peak(noise: F64) -> Search {
+  var search = Search.new([unit], Options { noise, steepness: 10.0 })
+  for value in [0.5, 0.25, 0.75, 0.125, 0.375, 0.0625] {
+    trial = search.suggest()
+    expect trial.values == [value]
+    search.report(trial.id, 1.0 - 10.0 * (value - 0.25).abs())
+  }
+
+  search
+}
+
+test "a small box isn't the best if other values have clearly earned more" {
+  search = search_of_a_steep_peak(each(0.0, 0.3))
+  expect outline_of_best(search) == (0.25, 0.0, 0.5, 4) and search.best()?.average == -0.09375
+}
+
+test "the more noise there is, the fewer boxes are passed over" {
+  noisy = search_of_a_steep_peak(0.4)
+  expect outline_of_best(noisy) == (0.375, 0.25, 0.5, 1) and noisy.best()?.average == -0.25
+  expect outline_of_best(search_of_a_steep_peak(0.5)) == (0.0625, 0.0, 0.125, 1)
+}
+
 test "a refusal says what was wrong" {
   expect "{SetupError.no_ranges}" == "there must be at least one range"
   expect "{SetupError.invalid_range(2)}".starts_with("the range at index 2 must")
