@@ -245,6 +245,15 @@ pub fn Search.best(self) -> Best? {
     }
   }
 
+  claim if result is some(best) {
+    any box in @boxes() { describes(best, box) and not is_passed_over(self, box) }
+  }
+
+  // With no noise, nothing that was tried has earned more than the values that it names.
+  claim if result is some(best) and @options().noise == 0.0 and fewest == 1 {
+    any box in @boxes() { describes(best, box) and has_earned_the_most(box, @boxes()) }
+  }
+
   box = @tree.nodes[@leading_box() else 0]
   average = try box.total.average
   values = box.region.center()
@@ -315,6 +324,28 @@ spec fn describes(best: Best, box: Node) -> Bool {
     and identical(best.values, box.region.center())
     and identical(some(best.average), box.total.average)
     and best.results == box.total.results
+}
+
+// The bottom and the top of what a box's own results say of it, if it qualifies.
+spec fn own_interval(node: Node, options: Options, age: Int) -> (F64, F64)? {
+  if not qualifies(node, options) { return none }
+  average = try node.own.average
+  allowance = options.uncertainty_allowance(node.own.results, age)
+  (average - allowance, average + allowance)
+}
+
+// The top of this box's interval is below the bottom of another's.
+spec fn is_passed_over(search: Search, box: Node) -> Bool {
+  age = age_after(search.suggested)
+  own_interval(box, search.options(), age) is some((_, top)) and any other in search.boxes() {
+    own_interval(other, search.options(), age) is some((bottom, _)) and top < bottom
+  }
+}
+
+spec fn has_earned_the_most(box: Node, others: [Node]) -> Bool {
+  box.own.average is some(earned) and every other in others {
+    if other.own.average is some(average) { average <= earned }
+  }
 }
 
 // None of the others qualifies and has a higher pessimistic estimate than this box.

@@ -72,6 +72,26 @@ test "with no noise it closes in on the exact peak" {
   expect best_values(search)[0].is_near(0.3, 1e-12)
 }
 
+type Finite = F64 where it.is_finite()
+type Steepness = F64 where it.is_finite() and it > 0.0
+
+// The narrow range soon has boxes that share a center. Values that are tried again earn the same
+// again, and a trial whose reward is none goes on waiting.
+test "with no noise, nothing that was tried has earned more than the best values" (
+  steepness: Steepness,
+  is_narrow: Bool,
+  rewards: List<Finite?>,
+) {
+  range = if is_narrow { Range { low: 1.0, high: 1.0 + 4.0 * F64.epsilon() } } else { unit }
+  var search = Search.new([range], Options { noise: 0.0, steepness }), earned = Map<u64, F64>()
+  for outcome in rewards {
+    trial = search.suggest()
+    reward = outcome else continue
+    search.report(trial.id, earned.get_or_insert(trial.values[0].bits(), reward))
+    expect earned.get(best_values(search)[0].bits()) == earned.values().max()
+  }
+}
+
 // The peak is 0.9, at 0.1. The upper half has nothing above 0.66.
 fn roof(values: [F64]) -> F64 { 0.9 - 0.6 * (values[0] - 0.1).abs() }
 

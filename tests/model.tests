@@ -91,6 +91,13 @@ fn Model.pessimistic(self, box: Str) -> F64 {
   @average(box) - @size_allowance(box) - @uncertainty(@rewards_in(box).size)
 }
 
+// The bottom and the top of a qualifying box's interval.
+fn Model.interval(self, box: Str) -> (F64, F64) {
+  rewards = @own_rewards(box)
+  average = rewards.sum() / F64(rewards.size)
+  (average - @uncertainty(rewards.size), average + @uncertainty(rewards.size))
+}
+
 fn Model.leaf_at(self, center: [F64]) -> Text {
   @boxes().first_where(box => not @is_split(box) and @center(box) == center)
     else panic("no leaf has the center {center}")
@@ -176,15 +183,28 @@ fn expect_same_waiting(search: Search, model: Model) {
   for id in 0..=model.suggested + 1 { expect search.is_waiting_for(id) == waiting.has(id) }
 }
 
+// A box whose interval only just meets another's may be passed over or not, by rounding.
+fn expect_may_be_best(model: Model, best: Str) {
+  qualifying = model.boxes().filter(box => model.own_rewards(box).size >= model.options.min_results)
+  expect if qualifying.is_empty() { best == "" } else { qualifying.has(best) }
+
+  bottoms = qualifying.map(box => (box, model.interval(box).0))
+  for box in qualifying {
+    (_, top) = model.interval(box)
+    if box == best {
+      expect bottoms.all(((_, bottom)) => top >= bottom - rounding)
+    } else if bottoms.all(((other, bottom)) => other == box or top >= bottom + rounding) {
+      expect model.pessimistic(best) >= model.pessimistic(box) - rounding
+    }
+  }
+}
+
 fn expect_same_best(search: Search, model: Model) {
   expect (search.best() is none) == model.rewards_in("").is_empty()
   best = search.best() else return
   box = model.box_of(best.region)
   expect best.values == model.center(box)
-  qualifying =
-    model.boxes().filter(other => model.own_rewards(other).size >= model.options.min_results)
-  expect if qualifying.is_empty() { box == "" } else { qualifying.has(box) }
-  expect qualifying.all(other => model.pessimistic(box) >= model.pessimistic(other) - rounding)
+  expect_may_be_best(model, box)
   expect best.results == model.rewards_in(box).size
   expect best.average.is_near(model.average(box), rounding)
 }
