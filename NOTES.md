@@ -1,6 +1,7 @@
 # Notes
 
 ## Open questions
+- **If two boxes have the same center, are their rewards one average or two?** That only happens once a side is about as narrow as floating point allows. Here each box is judged by its own. So with a `noise` of 0, rule 9 can fail for the two taken together, but only if the same values were given different rewards. Pooling them would let a box that's passed over be the best.
 - **Should a search cope with trials that are never reported or canceled?** SPEC.md has a reward for every suggestion. Here a waiting trial lowers its box's uncertainty for as long as it waits. After 100 were lost early on, 16 of 100 searches of one problem were still in the wrong half 500,000 trials later. Limiting that effect, and scoring a box with no results as cautiously as its parent, ended this. But batches of 100 or more then lost up to 2.5 times as much reward. The other way is a timeout, which needs a limit from the user.
 - **Should values that never get a reward go on being suggested?** Here they stay promising. With rewards missing for 30% of a range, over 98% of the trials went there, whether they were canceled or left waiting. The other way is to give up on such a box, which could hide a peak whose rewards are only slow.
 - **Is a trial counted when it's suggested, or when its reward arrives?** SPEC.md speaks of both trials and results. Here a trial counts from its suggestion, and becomes a result when it's reported. Only results let a box split.
@@ -14,7 +15,8 @@
 5. A reward counts once, for the box that it was suggested from, however late it comes. A report that's refused changes nothing.
 6. Each trial goes where the optimistic estimate is highest.
 7. Every search can be saved, and what's read back goes on as the original would.
-8. The best region has at least `min_results` results of its own whenever any box has.
+8. The best region is never one that's passed over, and has at least `min_results` results of its own whenever any box has.
+9. With a `noise` of 0 and a `min_results` of 1, no values that were tried have a higher average reward than the ones that `best` names.
 
 ## Other rules
 - Trial ids count up from 1, and a search never reuses one. An id means something only to the search that gave it out.
@@ -24,8 +26,8 @@
 - Of two sides that are equally wide, the earlier setting's is halved.
 - A box with no floating-point number left between its ends, on any side, stays a leaf and has size 0.
 - A box with no trials has an infinite score. One with trials but no results is scored on its parent's average.
-- Waiting trials lower the uncertainty in a box's score, which spreads a batch out. They don't lower it for the best region.
-- Of two children with equal estimates, the one with fewer trials is chosen, and then the lower half. Of two equally good regions, the older box is the best.
+- Waiting trials lower the uncertainty in a box's score, which spreads a batch out. They don't lower it for the best region, though like every suggestion they count in t.
+- Of two children with equal estimates, the one with fewer trials is chosen, and then the lower half.
 - A leaf always suggests its center, so until the root is split, every suggestion is the middle of the ranges.
 - A reward that arrives after its box was split stays with that box, and doesn't go to a child.
 - A trial waits until it's reported or canceled, and never times out. A reward that isn't finite is refused, and its trial goes on waiting.

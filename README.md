@@ -56,7 +56,14 @@ This is a form of hierarchical optimistic optimization (Bubeck, Munos, Stoltz an
 - **Its score** is its average, plus `steepness × size`, plus `noise × sqrt(2 ln t / trials)`. The size is its widest side, as a share of that setting's range, and t is the next power of two above the number of suggestions.
 - **Its optimistic estimate** is that score, or the higher of its children's estimates if that's less. A suggestion follows the higher estimate down to a leaf, and is that leaf's center.
 - **It's halved** across its widest side once it has `(2 × noise / (steepness × size))²` results of its own, and at least `min_results`.
-- **The best region** has the highest average after both allowances are taken off, among the boxes with at least `min_results` results of their own. Until there's such a box, it's the whole of the ranges. It needn't hold the exact peak, and its average tends to flatter it, since it was picked for being high.
+
+`best()` chooses among the boxes like this:
+1. A box **qualifies** once it has `min_results` results of its own. Until one does, the best region is the whole of the ranges.
+2. Its **interval** is the average of its own results, plus and minus `noise × sqrt(2 ln t / own results)`. The boxes inside it have no part in this.
+3. It's **passed over** if the top of its interval is below the bottom of another qualifying box's.
+4. Of those that remain, the best has the highest **pessimistic estimate**, which is its average, less `steepness × size`, less `noise × sqrt(2 ln t / results)`. A tie goes to the older box.
+
+The best region needn't hold the exact peak. Its `average` and `results` are of the whole region, so they include the boxes inside it, and aren't just what its `values` earned.
 
 It suits a handful of settings whose rewards don't drift over time. A million trials with a `noise` of a tenth of the `steepness` took one to three seconds with two settings. With ten they took five seconds, made two million boxes, and had only narrowed each setting to a quarter or an eighth of its range. With a `noise` of 0 the tree gets much deeper, and a trial took up to 0.4 ms. `best()` looks at every box.
 
@@ -79,17 +86,19 @@ These hold for every search, including one that was read from a file. laws.stet 
 - Every other trial that was waiting goes on waiting, for the same box. A call that's refused changes nothing.
 - A report or a cancel is only refused as unknown if its id was never given out, and as settled if it was and no longer waits. A range that `Search.new` names as invalid is invalid.
 - There's a best region as soon as there's a result. It's one of the boxes, with that box's center, average and number of results. Its values are in the ranges.
-- If any box has `min_results` results of its own, so has the best region, and no such box has a higher pessimistic estimate. Otherwise it's the whole of the ranges.
+- If no box has `min_results` results of its own, the best region is the whole of the ranges. Otherwise it has that many, and isn't passed over. No other such box has a higher pessimistic estimate, or is older and has the same.
+- With a `noise` of 0 and a `min_results` of 1, no box's own results have a higher average than the best region's own.
 - The package's code never panics. That includes turning any search into its saved form, and growing a search again from any saved form.
 
 ## Where the proofs stop
-- They take the formulas as they're written: a side's middle (and so whether it can be halved), a box's size, its score, its pessimistic estimate and its required results. A slip in one would leave every claim true.
+- They take the formulas as they're written: a side's middle (and so whether it can be halved), a box's size, its score, its pessimistic estimate, the width of its interval and its required results. A slip in one could leave every claim true.
 - They don't say how far a reward moves an average, or how a box's average combines those of the boxes inside it.
 - They say that a search which is read keeps the rules and its count of ids, but not that a saved search is accepted, or is otherwise the same search again.
 - They assume that Stet's own libraries work, including its JSON and bytes, and don't cover running out of memory.
 
 ## What's only tested
 - The formulas, the averages, and which side is halved. These are compared with a plain model, whose runs have late and canceled trials, fixed settings, sides too narrow to halve, and saves and restores. Ties have their own examples.
+- That with no noise, no values that were tried have earned more than the best ones. The proof speaks of boxes, and two very narrow ones can have the same center.
 - That it finds the peak of several known problems, with rewards that are late and out of order, and after lost trials have been canceled.
 - That a saved search is read back exactly, and goes on as the original would. That's tried with extreme numbers, at the last id, with a million trials (test/million.stet), and on what the first version saved.
 - That a damaged file is refused in the cases that NOTES.md lists, and that a change to its options or to a count never moves a trial to another region. Other damage can go unnoticed, such as a changed average, a waiting trial that names another box, or entries that were dropped or reordered.

@@ -39,6 +39,8 @@ internal fn Options.size_allowance(self, size: F64) -> F64 { @steepness * size }
 // search's age, so that a box that was unlucky gets another chance.
 internal fn Options.uncertainty_allowance(self, samples: Int, age: Int) -> F64 {
   require samples > 0
+  claim if 0.0 <= @noise < F64.infinity() and age >= 0 { result >= 0.0 }
+  claim if @noise == 0.0 and age >= 0 { result == 0.0 }
 
   @noise * (2.0 * F64(age) * F64.ln(2.0) / F64(samples)).sqrt()
 }

@@ -31,6 +31,8 @@ internal type Tree { pub readonly options: Options, pub readonly nodes: List<Nod
   claim are_linked(@nodes)
   // So a box that has been split has an average, which its children can borrow.
   claim @options.min_results >= 1
+  // So an allowance for uncertainty is never negative or NaN.
+  claim 0.0 <= @options.noise < F64.infinity()
   // Each halving on the way down to a box made a box that comes before it.
   claim every at, node in @nodes { node.region.is_halved_at_most(at) }
   claim every at in 0..@nodes.size { adds_up(@nodes, at) }
@@ -48,7 +50,8 @@ internal type Tree { pub readonly options: Options, pub readonly nodes: List<Nod
   }
 
 internal fn Tree.new(take whole: Region, options: Options) -> Tree {
-  proved require options.min_results >= 1 and whole.is_halved_at_most(0)
+  proved require options.min_results >= 1 and 0.0 <= options.noise < F64.infinity()
+  proved require whole.is_halved_at_most(0)
 
   Tree { nodes: [Node.new(whole, none, options)], options }
 }

@@ -237,16 +237,15 @@ pub fn Search.best(self) -> Best? {
   spec fewest = @options().min_results
   claim if result is some(best) {
     if any box in @boxes() { box.own.results >= fewest } {
-      any box in @boxes() {
-        describes(best, box) and box.own.results >= fewest and is_unbeaten(self, box, @boxes())
+      any at, box in @boxes() {
+        describes(best, box)
+          and box.own.results >= fewest
+          and not is_passed_over(self, box)
+          and is_unbeaten(self, at, @boxes())
       }
     } else {
       describes(best, @boxes()[0])
     }
-  }
-
-  claim if result is some(best) {
-    any box in @boxes() { describes(best, box) and not is_passed_over(self, box) }
   }
 
   // With no noise, nothing that was tried has earned more than the values that it names.
@@ -258,26 +257,39 @@ pub fn Search.best(self) -> Best? {
   average = try box.total.average
   values = box.region.center()
   proof tree.leaves_cover_the_root(@tree, values)
+  proof with_no_noise_only_the_highest_remain(self, box)
 
   Best { region: box.region, values, average, results: box.total.results }
 }
 
-// Of the boxes that qualify, returns the one with the highest pessimistic estimate. The older one
-// wins a tie.
+// Of the boxes that qualify and aren't passed over, returns the one with the highest pessimistic
+// estimate. The older one wins a tie.
 fn Search.leading_box(self) -> Size? {
+  claim if result is some(at) {
+    at < @boxes().size and remains(self, @boxes()[at]) and is_unbeaten(self, at, @boxes())
+  } else {
+    every box in @boxes() { box.own.results < @options().min_results }
+  }
+
   age = age_after(@suggested)
+  highest_bottom = try @highest_bottom()
   var leader: (Size, F64)? = none
   for at, node in @tree.nodes {
     invariant if leader is some((best_at, highest)) {
       best_at < at
-        and qualifies(@tree.nodes[best_at], @options())
+        and remains(self, @tree.nodes[best_at])
         and identical(pessimistic_estimate(@tree.nodes[best_at], @options(), age), some(highest))
-        and is_unbeaten(self, @tree.nodes[best_at], @tree.nodes[..at])
+        and is_unbeaten(self, best_at, @tree.nodes[..at])
     } else {
-      every box in @tree.nodes[..at] { not qualifies(box, @options()) }
+      every box in @tree.nodes[..at] { not remains(self, box) }
     }
 
-    if not qualifies(node, @options()) { continue }
+    interval = @own_interval(node) else continue
+
+    // One comparison stands for those with every other box.
+    prove is_passed_over(self, node) == (interval.top < highest_bottom)
+    if interval.top < highest_bottom { continue }
+
     estimate = pessimistic_estimate(node, @options(), age) else continue
     if leader is none or (leader is some((_, highest)) and estimate > highest) {
       leader = (at, estimate)
@@ -287,7 +299,38 @@ fn Search.leading_box(self) -> Size? {
   leader?.0
 }
 
-fn qualifies(node: Node, options: Options) -> Bool { node.own.results >= options.min_results }
+// Returns the highest bottom of any box's interval, or none if no box qualifies.
+fn Search.highest_bottom(self) -> F64? {
+  claim is_highest_bottom(self, result, @boxes())
+
+  var highest: F64? = none
+  for at, node in @tree.nodes {
+    invariant is_highest_bottom(self, highest, @tree.nodes[..at])
+
+    interval = @own_interval(node) else continue
+    highest = max(highest else interval.bottom, interval.bottom)
+  }
+
+  highest
+}
+
+data Interval { bottom: F64, top: F64 }
+
+// Where a box's own results put the true reward at its center. Returns none if it has too few of
+// them to qualify as the best.
+fn Search.own_interval(self, node: Node) -> Interval? {
+  claim (result is none) == (node.own.results < @options().min_results)
+  claim if result is some(interval) {
+    node.own.average is some(average)
+      and interval.bottom <= average <= interval.top
+      and (@options().noise > 0.0 or interval.bottom == interval.top)
+  }
+
+  if node.own.results < @options().min_results { return none }
+  average = try node.own.average
+  allowance = @options().uncertainty_allowance(node.own.results, age_after(@suggested))
+  Interval { bottom: average - allowance, top: average + allowance }
+}
 
 // A box's average less both allowances. So a box loses by being large, or by having few results.
 fn pessimistic_estimate(node: Node, options: Options, age: Int) -> F64? {
@@ -326,19 +369,39 @@ spec fn describes(best: Best, box: Node) -> Bool {
     and best.results == box.total.results
 }
 
-// The bottom and the top of what a box's own results say of it, if it qualifies.
-spec fn own_interval(node: Node, options: Options, age: Int) -> (F64, F64)? {
-  if not qualifies(node, options) { return none }
-  average = try node.own.average
-  allowance = options.uncertainty_allowance(node.own.results, age)
-  (average - allowance, average + allowance)
-}
-
 // The top of this box's interval is below the bottom of another's.
 spec fn is_passed_over(search: Search, box: Node) -> Bool {
+  search.own_interval(box) is some(mine) and any other in search.boxes() {
+    search.own_interval(other) is some(theirs) and mine.top < theirs.bottom
+  }
+}
+
+spec fn is_highest_bottom(search: Search, highest: F64?, boxes: [Node]) -> Bool {
+  bottom = highest else return every box in boxes { search.own_interval(box) is none }
+  (any box in boxes {
+    search.own_interval(box) is some(interval) and interval.bottom == bottom
+  })
+    and every box in boxes {
+      if search.own_interval(box) is some(interval) { interval.bottom <= bottom }
+    }
+}
+
+// The box qualifies, and isn't passed over.
+spec fn remains(search: Search, box: Node) -> Bool {
+  box.own.results >= search.options().min_results and not is_passed_over(search, box)
+}
+
+// No box that remains has a higher pessimistic estimate than this one, or is older and ties with
+// it.
+spec fn is_unbeaten(search: Search, at: Int, boxes: [Node]) -> Bool {
   age = age_after(search.suggested)
-  own_interval(box, search.options(), age) is some((_, top)) and any other in search.boxes() {
-    own_interval(other, search.options(), age) is some((bottom, _)) and top < bottom
+  box = boxes.get(at) else return false
+  estimate = pessimistic_estimate(box, search.options(), age) else return false
+  every other_at, other in boxes {
+    if remains(search, other)
+        and pessimistic_estimate(other, search.options(), age) is some(rival) {
+      not (rival > estimate or (rival == estimate and other_at < at))
+    }
   }
 }
 
@@ -348,12 +411,22 @@ spec fn has_earned_the_most(box: Node, others: [Node]) -> Bool {
   }
 }
 
-// None of the others qualifies and has a higher pessimistic estimate than this box.
-spec fn is_unbeaten(search: Search, box: Node, others: [Node]) -> Bool {
-  age = age_after(search.suggested)
-  pessimistic_estimate(box, search.options(), age) is some(estimate) and every other in others {
-    if qualifies(other, search.options()) {
-      not (pessimistic_estimate(other, search.options(), age) is some(rival) and rival > estimate)
+// Each interval is then a single number, so any higher average passes a box over.
+proof fn with_no_noise_only_the_highest_remain(search: Search, box: Node) {
+  claim if search.options().noise == 0.0 and search.options().min_results == 1 {
+    if remains(search, box) { has_earned_the_most(box, search.boxes()) }
+  }
+
+  if search.options().noise == 0.0 and search.options().min_results == 1 and remains(search, box) {
+    prove every other in search.boxes() {
+      if other.own.average is some(average) {
+        box.own.average is some(earned) and average <= earned
+      }
+    } by {
+      if other.own.average is some(average) {
+        prove search.own_interval(other) is some(theirs) and theirs.bottom == average
+        prove search.own_interval(box) is some(mine) and mine.top == box.own.average
+      }
     }
   }
 }

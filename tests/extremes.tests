@@ -41,6 +41,19 @@ test "it keeps suggesting once the best box is too narrow to split" {
   expect search.suggest().values[0] <= least
 }
 
+test "two boxes that share a center are each judged by their own results" {
+  middle = 1.0 + F64.epsilon()
+  range = Range { low: 1.0, high: middle + F64.epsilon() }
+  var search = Search.new([range], Options { noise: 0.0, steepness: 1.0 })
+  for (value, reward) in [(middle, 10.0), (1.0, 5.0), (middle, -10.0)] {
+    trial = search.suggest()
+    expect trial.values == [value]
+    search.report(trial.id, reward)
+  }
+
+  expect search.best() is some(best) and best.values == [middle] and best.results == 3
+}
+
 type Finite = F64 where it.is_finite()
 type Ends = List<(Finite, Finite)> where 1 <= it.size <= 3
 type Positive = F64 where it.is_finite() and it > 0.0
