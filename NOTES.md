@@ -17,6 +17,7 @@
 7. Every search can be saved, and what's read back goes on as the original would.
 8. The best region is never one that's passed over, and has at least `min_results` results of its own whenever any box has.
 9. With a `noise` of 0 and a `min_results` of 1, no values that were tried have a higher average reward than the ones that `best` names.
+10. `waiting()` lists exactly the trials that can still be reported, once each, with the values that were suggested for them, also after a save and a read.
 
 ## Other rules
 - Trial ids count up from 1, and a search never reuses one. An id means something only to the search that gave it out.

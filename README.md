@@ -31,6 +31,7 @@ demo/main.stet tunes two settings, with eight trials out at a time.
 | `suggest()` | Starts a trial, and returns its id and a value for each range. It fails with `OutOfIds` after 2^56 suggestions. |
 | `report(id, reward)` | Gives a trial its reward. Any number may be out, and they may come back in any order. |
 | `cancel(id)` | Drops a trial whose reward will never come. If its values were to blame, report a poor reward instead. |
+| `waiting()` | Lists the trials that can still be reported, lowest id first, each with the id and the values that `suggest` gave. |
 | `best()` | Returns the best region so far, with its center, average and number of results, or none before the first result. |
 | `boxes()` | Lists every box, with its region, children, counts and required results. |
 | `json.encode(search)`, `json.decode<Search>(text)` | Saves and restores a search, with its waiting trials. `bytes` works too. |
@@ -49,6 +50,19 @@ If you're unsure, guess high. Too much `noise` or `steepness` costs extra trials
 - Many waiting trials can hide the peak. They make a box's average look certain, so one unlucky reward can keep the search away until they're reported or canceled.
 - Values whose rewards never come, or whose trials are always canceled, end up drawing nearly every trial. Report a poor reward for those.
 - Save the search after `suggest` and before the trial starts. An older save gives the same ids out again, so a reward from before a crash could count for other values.
+
+After a restart, `waiting()` says which trials were out. Report those whose rewards you can still get, and cancel the rest:
+
+```stet
+var search = json.decode<Search>(saved_text)
+for trial in search.waiting() {
+  // This is your own code. It might look up trial.id in a log, or try trial.values again.
+  match recover_reward(trial) {
+    some(reward) => search.report(trial.id, reward)
+    none => search.cancel(trial.id)
+  }
+}
+```
 
 ## How it searches
 This is a form of hierarchical optimistic optimization (Bubeck, Munos, Stoltz and Szepesvári, "X-Armed Bandits", 2011). A box's average and counts include the boxes inside it.

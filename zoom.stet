@@ -134,6 +134,14 @@ pub fn Search.boxes(self) -> [Node] { @tree.nodes }
 
 pub fn Search.is_waiting_for(self, id: Int) -> Bool { @waiting.has(id) }
 
+// Every trial that can still be reported, as `suggest` gave it, lowest id first.
+pub fn Search.waiting(self) -> List<Suggestion> {
+  // A box keeps its region, so its center is still what was suggested.
+  var out = @waiting.map((id, at) => Suggestion { id, values: @tree.nodes[at].region.center() })
+  out.sort_by_int(trial => trial.id)
+  out
+}
+
 // Starts a trial at the center of the most promising leaf.
 pub fn Search.suggest(edit self) -> Suggestion fails OutOfIds {
   claim fails == (old @suggested == last_id)

@@ -9,9 +9,12 @@ import zoom { Options, Range, Search }
 const trials = 1_000_000
 const batch_size = 100
 
+fn new_search() -> Search {
+  Search.new(List.filled(10, Range { low: 0.0, high: 1.0 }), Options { noise: 0.1, steepness: 1.0 })
+}
+
 fn grown_search() -> Search {
-  ranges = List.filled(10, Range { low: 0.0, high: 1.0 })
-  var search = Search.new(ranges, Options { noise: 0.1, steepness: 1.0 }), rng = random.new(1)
+  var search = new_search(), rng = random.new(1)
   for _ in 0..trials / batch_size {
     var batch = List.filled_by(batch_size, _ => search.suggest())
     rng.shuffle(edit batch)
@@ -34,12 +37,28 @@ fn check_same(edit original: Search, take restored: Search) {
     }
   }
 
+  if restored.waiting() != original.waiting() { panic("other trials are waiting") }
+  if restored.best()?.values != original.best()?.values { panic("it has another best region") }
   for _ in 0..batch_size {
     if restored.suggest() != original.suggest() { panic("it suggests other values") }
   }
 }
 
+fn check_all_waiting() {
+  var search = new_search()
+  search.report(search.suggest().id, 0.0)
+  out = List.filled_by(trials, _ => search.suggest())
+
+  // This moves the last trial to the front of the saved list.
+  search.cancel(out[0].id)
+  if json.decode<Search>(json.encode(search)).waiting() != out[1..] {
+    panic("the waiting trials aren't those that were suggested")
+  }
+}
+
 fn main() {
+  check_all_waiting()
+
   var search = grown_search()
   if search.boxes()[0].total.results != trials { panic("a result was lost") }
   from_json = json.decode<Search>(json.encode(search))

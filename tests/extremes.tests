@@ -3,7 +3,7 @@
 import bytes
 import json
 import random
-import zoom { Options, Range, Search, Tally }
+import zoom { Options, Range, Search, Suggestion, Tally }
 
 const most = F64.max_value()
 const least = 5e-324
@@ -64,7 +64,12 @@ fn exact(tally: Tally) -> (Int, Int, u64?) {
   (tally.trials, tally.results, tally.average.map(average => average.bits()))
 }
 
+fn exact_trials(trials: [Suggestion]) -> List<(Int, List<u64>)> {
+  trials.map(trial => (trial.id, trial.values.map(value => value.bits())))
+}
+
 fn expect_same(restored: Search, search: Search) {
+  expect exact_trials(restored.waiting()) == exact_trials(search.waiting())
   expect restored.ranges == search.ranges and restored.options() == search.options()
   expect restored.boxes().size == search.boxes().size
   for at, box in search.boxes() {
@@ -84,12 +89,21 @@ test "a search of any numbers is read back exactly" (
 ) {
   ranges = ends.map(((a, b)) => Range { low: min(a, b), high: max(a, b) })
   options = Options { noise: noise else 0.0, steepness, min_results: min_results else 1 }
-  var search = Search.new(ranges, options)
+  var search = Search.new(ranges, options), out = List<Suggestion>()
   for outcome in rewards {
-    id = search.suggest().id
-    if outcome is some(reward) { search.report(id, reward) }
+    trial = search.suggest()
+    if outcome is some(reward) { search.report(trial.id, reward) } else { out.push(trial) }
   }
 
+  expect exact_trials(search.waiting()) == exact_trials(out)
+  expect_same(json.decode<Search>(json.encode(search)), search)
+  from_bytes = bytes.try_decode<Search>(bytes.encode(search)) else panic("the bytes should be read")
+  expect_same(from_bytes, search)
+}
+
+test "a waiting value of minus zero keeps its sign when it's read back" {
+  var search = Search.new([Range { low: -0.0, high: -0.0 }], Options { noise: 0.0, steepness: 1.0 })
+  expect search.suggest().values[0].bits() == (-0.0).bits()
   expect_same(json.decode<Search>(json.encode(search)), search)
   from_bytes = bytes.try_decode<Search>(bytes.encode(search)) else panic("the bytes should be read")
   expect_same(from_bytes, search)

@@ -4,10 +4,10 @@
 import bytes
 import json
 import random
-import zoom { Options, Range, Region, Search }
+import zoom { Options, Range, Region, Search, Suggestion }
 
 // The model names a box by the halves that lead to it, as in "01" for the lower half's upper half.
-data Trial { id: Int, box: Text, reward: F64? = none }
+data Trial { id: Int, values: List<F64>, box: Text, reward: F64? = none }
 data Model { ranges: List<Range>, options: Options, trials: List<Trial> = [], suggested: Int = 0 }
 
 // Two estimates this close are a tie, since the model rounds its averages differently.
@@ -125,7 +125,7 @@ fn suggest(edit search: Search, edit model: Model) {
     expect halves.all(half => model.optimistic(box[..=depth]) >= model.optimistic(half) - rounding)
   }
 
-  model.trials.push(Trial { id: suggestion.id, box })
+  model.trials.push(Trial { id: suggestion.id, values: suggestion.values, box })
 }
 
 fn report(edit search: Search, edit model: Model, at: Int, tenths: i8) {
@@ -179,8 +179,10 @@ fn expect_same_boxes(search: Search, model: Model) {
 }
 
 fn expect_same_waiting(search: Search, model: Model) {
-  waiting = model.trials.filter(trial => trial.reward is none).map(trial => trial.id)
-  for id in 0..=model.suggested + 1 { expect search.is_waiting_for(id) == waiting.has(id) }
+  waiting = model.trials.filter(trial => trial.reward is none)
+  expect search.waiting() == waiting.map(trial => Suggestion { id: trial.id, values: trial.values })
+  ids = waiting.map(trial => trial.id)
+  for id in 0..=model.suggested + 1 { expect search.is_waiting_for(id) == ids.has(id) }
 }
 
 // A box whose interval only just meets another's may be passed over or not, by rounding.

@@ -25,6 +25,36 @@ test "a trial that was out can be reported after a restart" {
   expect search.suggest().id == 4
 }
 
+test "the trials that are out are listed, and can be canceled after a restart" {
+  ranges = [Range { low: 10.0, high: 50.0 }, Range { low: 0.0, high: 1.0 }]
+  var search = Search.new(ranges, Options { noise: 0.5, steepness: 1.0 })
+  expect search.waiting().is_empty()
+  for _ in 0..2 { _ = search.suggest() }
+  search.report(1, 0.0)
+  for _ in 0..4 { _ = search.suggest() }
+  search.cancel(3)
+  expect search.report(5, F64.nan()) fails :reward_not_finite(5)
+  out: List<Suggestion> = [
+    Suggestion { id: 2, values: [30.0, 0.5] },
+    Suggestion { id: 4, values: [40.0, 0.5] },
+    Suggestion { id: 5, values: [20.0, 0.5] },
+    Suggestion { id: 6, values: [40.0, 0.5] },
+  ]
+
+  expect search.waiting() == out
+
+  search = if each(true, false) {
+    json.decode<Search>(json.encode(search))
+  } else {
+    bytes.try_decode<Search>(bytes.encode(search)) else panic("the bytes should read back")
+  }
+
+  expect search.waiting() == out
+  for trial in search.waiting() { search.cancel(trial.id) }
+  expect search.waiting().is_empty() and search.boxes()[0].total.trials == 1
+  expect search.suggest().id == 7
+}
+
 // One search, as the first version of this package saved it. Don't write these again from newer
 // code. The tree is grown again as it's read, so they also catch a change to the split rule.
 const first_json = `{"ranges":[{"low":0,"high":8},{"low":3,"high":3},{"low":-1,"high":1}],`
@@ -58,6 +88,10 @@ test "a search that the first version saved is read as it was" {
   // It's written just as it was, so the first version can still read what this one saves.
   expect json.encode(search) == first_json and bytes.encode(search) == encoded
   expect search.is_waiting_for(2) and search.is_waiting_for(9)
+  expect search.waiting() == [
+    Suggestion { id: 2, values: [4.0, 3.0, 0.0] },
+    Suggestion { id: 9, values: [6.0, 3.0, 0.0] },
+  ]
   expect search.suggest() == Suggestion { id: 10, values: [6.0, 3.0, -0.5] }
 }
 
