@@ -82,7 +82,7 @@ The best region needn't hold the exact peak. Its `average` and `results` are of 
 It suits a handful of settings whose rewards don't drift over time. A million trials with a `noise` of a tenth of the `steepness` took one to three seconds with two settings. With ten they took five seconds, made two million boxes, and had only narrowed each setting to a quarter or an eighth of its range. With a `noise` of 0 the tree gets much deeper, and a trial took up to 0.4 ms. `best()` looks at every box.
 
 ## What's proved
-These hold for every search, including one that was read from a file. laws.stet states those about the tree, and zoom.stet those about the calls.
+These hold for every search, including one that was read from a file. laws.stet states those about the tree, zoom.stet those about the calls, and saving.stet those about the saved form.
 
 **The tree**
 - Every point of the ranges is in exactly one leaf, and no other point is in any.
@@ -98,6 +98,8 @@ These hold for every search, including one that was read from a file. laws.stet 
 - A box's first reward becomes its own average, and a later one leaves that average between the reward and where it was. Every other box's own results and average stay exactly as they were, and `suggest` and `cancel` change none.
 - A cancel is accepted exactly when its trial is waiting. It takes exactly one trial away, from the box that it came from.
 - Every other trial that was waiting goes on waiting, for the same box. A call that's refused changes nothing.
+- `waiting()` lists exactly the trials that can still be reported, once each and lowest id first. Each has the values that `suggest` gave it, whatever calls have come between.
+- A search's saved form lists exactly its waiting ids, and exactly those wait in a search that's read from that form. That they have the same values afterward is only tested.
 - A report or a cancel is only refused as unknown if its id was never given out, and as settled if it was and no longer waits. A range that `Search.new` names as invalid is invalid.
 - There's a best region as soon as there's a result. It's one of the boxes, with that box's center, average and number of results. Its values are in the ranges.
 - If no box has `min_results` results of its own, the best region is the whole of the ranges. Otherwise it has that many, and isn't passed over. No other such box has a higher pessimistic estimate, or is older and has the same.
@@ -107,14 +109,14 @@ These hold for every search, including one that was read from a file. laws.stet 
 ## Where the proofs stop
 - They take the formulas as they're written: a side's middle (and so whether it can be halved), a box's size, its score, its pessimistic estimate, the width of its interval and its required results. A slip in one could leave every claim true.
 - They don't say how far a reward moves an average, or how a box's average combines those of the boxes inside it.
-- They say that a search which is read keeps the rules and its count of ids, but not that a saved search is accepted, or is otherwise the same search again.
+- They say that a search which is read keeps the rules, its count of ids and its waiting ids, but not that a saved search is accepted, or is otherwise the same search again.
 - They assume that Stet's own libraries work, including its JSON and bytes, and don't cover running out of memory.
 
 ## What's only tested
 - The formulas, the averages, and which side is halved. These are compared with a plain model, whose runs have late and canceled trials, fixed settings, sides too narrow to halve, and saves and restores. Ties have their own examples.
 - That with no noise, no values that were tried have earned more than the best ones. The proof speaks of boxes, and two very narrow ones can have the same center.
 - That it finds the peak of several known problems, with rewards that are late and out of order, and after lost trials have been canceled.
-- That a saved search is read back exactly, and goes on as the original would. That's tried with extreme numbers, at the last id, with a million trials (test/million.stet), and on what the first version saved.
+- That a saved search is read back exactly, with the same values for each waiting trial, and goes on as the original would. That's tried with extreme numbers, at the last id, with a million trials (test/million.stet), and on what the first version saved.
 - That a damaged file is refused in the cases that NOTES.md lists, and that a change to its options or to a count never moves a trial to another region. Other damage can go unnoticed, such as a changed average, a waiting trial that names another box, or entries that were dropped or reordered.
 
 No rule is left to a check at run time, apart from the checks on what you pass in or read from a file.

@@ -30,6 +30,7 @@ pub Search is StandIn {
     // Every search can be saved.
     claim never panics
     claim result.suggested == @suggested
+    claim has_these_waiting(self, result.waiting)
 
     proof tree.the_root_has_the_most_trials(@tree)
     nodes = @tree.nodes
@@ -48,6 +49,7 @@ pub Search is StandIn {
 
   fn from_stand_in(take saved: Saved) -> Search? {
     claim if result is some(search) { search.suggested == (old saved).suggested }
+    claim if result is some(search) { has_these_waiting(search, (old saved).waiting) }
 
     fresh = Search.new(saved.ranges, saved.options) catch _ { return none }
     boxes = try regrow(fresh.tree, saved.measured, saved.suggested)
@@ -99,6 +101,8 @@ fn Saved.is_in_place(self, box: Size, regrown: Tree) -> Bool {
 
 fn Search.restore_waiting(edit self, waiting: Waiting) -> Bool {
   claim @suggested == old @suggested
+  claim if result { @is_waiting_for(waiting.id) }
+  claim has_the_same_other_trials(old self, self, waiting.id)
 
   Waiting { id, box } = waiting
   if box >= @tree.nodes.size or not 1 <= id <= @suggested or @waiting.has(id) { return false }
@@ -118,4 +122,10 @@ fn has_room(boxes: Tree, more_trials: Size, suggested: Size) -> Bool {
 // No trial is waiting, and there are no more results than suggestions.
 spec fn has_only_results(boxes: Tree, suggested: Int) -> Bool {
   boxes.nodes[0].total.trials <= suggested and every node in boxes.nodes { node.own.waiting() == 0 }
+}
+
+spec fn has_these_waiting(search: Search, listed: [Waiting]) -> Bool {
+  every id: Int {
+    search.is_waiting_for(id) == any each in listed { each.id == id }
+  }
 }

@@ -97,6 +97,12 @@ pub type Search {
     @suggested >= old @suggested
       and every id, at in @waiting { id > old @suggested or (old @waiting).get(id) == at }
   }
+  // So a trial keeps its values for as long as it waits.
+  claim every pub method {
+    every id, at in @waiting {
+      id > old @suggested or waits_at(old self, id, @boxes()[at].region.center())
+    }
+  }
 
 pub fn Search.new(ranges: [Range], options: Options) -> Search fails SetupError {
   claim succeeds
@@ -136,6 +142,13 @@ pub fn Search.is_waiting_for(self, id: Int) -> Bool { @waiting.has(id) }
 
 // Every trial that can still be reported, as `suggest` gave it, lowest id first.
 pub fn Search.waiting(self) -> List<Suggestion> {
+  claim every id: Int {
+    @is_waiting_for(id) == any trial in result { trial.id == id }
+  }
+
+  claim every i in 1..result.size { result[i - 1].id < result[i].id }
+  claim every trial in result { waits_at(self, trial.id, trial.values) }
+
   // A box keeps its region, so its center is still what was suggested.
   var out = @waiting.map((id, at) => Suggestion { id, values: @tree.nodes[at].region.center() })
   out.sort_by_int(trial => trial.id)
@@ -160,6 +173,7 @@ pub fn Search.suggest(edit self) -> Suggestion fails OutOfIds {
       and is_most_promising((old self).tree, at, age_after(result.id))
   }
 
+  claim if succeeds { waits_at(self, result.id, result.values) }
   claim if succeeds { has_the_same_other_trials(old self, self, result.id) }
   claim if succeeds { trials(self) == trials(old self) + 1 }
   claim if succeeds {
@@ -354,6 +368,11 @@ fn Search.box_of_trial(self, id: Int) -> Size fails TrialError {
 }
 
 spec fn was_suggested(search: Search, id: Int) -> Bool { 1 <= id <= search.suggested }
+
+// This trial is waiting, and these values are the center of its box.
+spec fn waits_at(search: Search, id: Int, values: List<F64>) -> Bool {
+  search.waiting.get(id) is some(at) and identical(values, search.boxes()[at].region.center())
+}
 
 // A box that doesn't exist yet has no trials.
 spec fn own_tally(search: Search, at: Int) -> Tally {
