@@ -2,10 +2,6 @@
 
 ## Open questions
 - **If two boxes have the same center, are their rewards one average or two?** That only happens once a side is about as narrow as floating point allows. Here each box is judged by its own. So with a `noise` of 0, rule 9 can fail for the two taken together, but only if the same values were given different rewards. Pooling them would let a box that's passed over be the best.
-- **Should a search cope with trials that are never reported or canceled?** SPEC.md has a reward for every suggestion. Here a waiting trial lowers its box's uncertainty for as long as it waits. After 100 were lost early on, 16 of 100 searches of one problem were still in the wrong half 500,000 trials later. Limiting that effect, and scoring a box with no results as cautiously as its parent, ended this. But batches of 100 or more then lost up to 2.5 times as much reward. The other way is a timeout, which needs a limit from the user.
-- **Should values that never get a reward go on being suggested?** Here they stay promising. With rewards missing for 30% of a range, over 98% of the trials went there, whether they were canceled or left waiting. The other way is to give up on such a box, which could hide a peak whose rewards are only slow.
-- **Is a trial counted when it's suggested, or when its reward arrives?** SPEC.md speaks of both trials and results. Here a trial counts from its suggestion, and becomes a result when it's reported. Only results let a box split.
-- **How many results does a box require?** SPEC.md gives no number. Here it's enough for two standard errors to fit in the box's allowance for size, and never fewer than the user's minimum.
 
 ## Rules that always hold
 1. Every point of my ranges is in exactly one leaf box, and no other point is in any.
@@ -29,9 +25,14 @@
 - A box with no trials has an infinite score. One with trials but no results is scored on its parent's average.
 - Waiting trials lower the uncertainty in a box's score, which spreads a batch out. They don't lower it for the best region, though like every suggestion they count in t.
 - Of two children with equal estimates, the one with fewer trials is chosen, and then the lower half.
+- The best region is chosen by the four steps in README.md. An interval whose top equals another's bottom isn't passed over.
 - A leaf always suggests its center, so until the root is split, every suggestion is the middle of the ranges.
 - A reward that arrives after its box was split stays with that box, and doesn't go to a child.
+- A trial counts from its suggestion, and becomes a result when it's reported. Only results let a box split.
+- A box requires enough results for two standard errors to fit in its allowance for size, and never fewer than `min_results`.
+- Values that never get a reward go on being suggested. It's for the user to report a poor reward for them.
 - A trial waits until it's reported or canceled, and never times out. A reward that isn't finite is refused, and its trial goes on waiting.
 - A canceled trial leaves every box's counts, but still counts as a suggestion in t.
 - A saved search is refused if its ranges or options are invalid, it has more trials than suggestions, it lists a box or an id twice, it names a box that doesn't exist or an id that wasn't given out, or a box that it lists as measured has no results or an average that isn't finite.
 - It's also refused if a box that was split has too few results for its options, and that would move a result or a waiting trial to another region.
+- A saved search has no checksum.

@@ -116,8 +116,8 @@ fn Estimates.estimate(self, tree: Tree, at: Size) -> F64 {
 }
 
 // A trial that's still out lowers the uncertainty as a result does, and a box with no results
-// borrows its parent's average, so that a batch is spread out. Both go wrong for trials that are
-// left waiting while others are reported, which is an open question in NOTES.md.
+// borrows its parent's average, so that a batch is spread out. Both mislead the search if trials
+// are left waiting while others are reported, so it's for the user to report or cancel them all.
 fn score(tree: Tree, at: Size, age: Int) -> F64 {
   proved require 0 < at < tree.nodes.size
 
