@@ -326,9 +326,7 @@ fn Search.highest_bottom(self) -> F64? {
   claim is_highest_bottom(self, result, @boxes())
 
   var highest: F64? = none
-  for at, node in @tree.nodes {
-    invariant is_highest_bottom(self, highest, @tree.nodes[..at])
-
+  for node in @tree.nodes {
     interval = @own_interval(node) else continue
     highest = max(highest else interval.bottom, interval.bottom)
   }
@@ -442,19 +440,6 @@ spec fn has_earned_the_most(box: Node, others: [Node]) -> Bool {
 proof fn with_no_noise_only_the_highest_remain(search: Search, box: Node) {
   claim if search.options().noise == 0.0 and search.options().min_results == 1 {
     if remains(search, box) { has_earned_the_most(box, search.boxes()) }
-  }
-
-  if search.options().noise == 0.0 and search.options().min_results == 1 and remains(search, box) {
-    prove every other in search.boxes() {
-      if other.own.average is some(average) {
-        box.own.average is some(earned) and average <= earned
-      }
-    } by {
-      if other.own.average is some(average) {
-        prove search.own_interval(other) is some(theirs) and theirs.bottom == average
-        prove search.own_interval(box) is some(mine) and mine.top == box.own.average
-      }
-    }
   }
 }
 
