@@ -79,7 +79,7 @@ This is a form of hierarchical optimistic optimization (Bubeck, Munos, Stoltz an
 
 The best region needn't hold the exact peak. Its `average` and `results` are of the whole region, so they include the boxes inside it, and aren't just what its `values` earned.
 
-It suits a handful of settings whose rewards don't drift over time. A million trials with a `noise` of a tenth of the `steepness` took one to three seconds with two settings. With ten they took five seconds, made two million boxes, and had only narrowed each setting to a quarter or an eighth of its range. With a `noise` of 0 the tree gets much deeper, and a trial took up to 0.4 ms. `best()` looks at every box.
+It suits a handful of settings whose rewards don't drift over time. A million trials with a `noise` of a tenth of the `steepness` took one to three seconds with two settings. With ten they took five seconds, made two million boxes, and had only narrowed each setting to a quarter or an eighth of its range. With a `noise` of 0 the tree gets much deeper, and a trial took up to 0.4 ms. `best()` looks at every box, and took 0.12 s for two million. `waiting()` took 0.6 s to list a million trials.
 
 ## What's proved
 These hold for every search, including one that was read from a file. laws.stet states those about the tree, zoom.stet those about the calls, and saving.stet those about the saved form.
@@ -98,11 +98,11 @@ These hold for every search, including one that was read from a file. laws.stet 
 - A box's first reward becomes its own average, and a later one leaves that average between the reward and where it was. Every other box's own results and average stay exactly as they were, and `suggest` and `cancel` change none.
 - A cancel is accepted exactly when its trial is waiting. It takes exactly one trial away, from the box that it came from.
 - Every other trial that was waiting goes on waiting, for the same box. A call that's refused changes nothing.
-- `waiting()` lists exactly the trials that can still be reported, once each and lowest id first. Each has the values that `suggest` gave it, whatever calls have come between.
+- `waiting()` lists exactly the trials that can still be reported, once each and lowest id first. Each has the values that `suggest` gave it, whatever was suggested, reported or canceled since.
 - A search's saved form lists exactly its waiting ids, and exactly those wait in a search that's read from that form. That they have the same values afterward is only tested.
 - A report or a cancel is only refused as unknown if its id was never given out, and as settled if it was and no longer waits. A range that `Search.new` names as invalid is invalid.
 - There's a best region as soon as there's a result. It's one of the boxes, with that box's center, average and number of results. Its values are in the ranges.
-- If no box has `min_results` results of its own, the best region is the whole of the ranges. Otherwise it has that many, and isn't passed over. No other such box has a higher pessimistic estimate, or is older and has the same.
+- If no box has `min_results` results of its own, the best region is the whole of the ranges. Otherwise it has that many, and isn't passed over. No other box that qualifies and isn't passed over has a higher pessimistic estimate, or is older and has the same.
 - With a `noise` of 0 and a `min_results` of 1, no box's own results have a higher average than the best region's own.
 - The package's code never panics. That includes turning any search into its saved form, and growing a search again from any saved form.
 
