@@ -1,19 +1,24 @@
 # Notes
 
 ## Open questions
-- **If two boxes have the same center, are their rewards one average or two?** That only happens once a side is about as narrow as floating point allows. Here each box is judged by its own. So with a `noise` of 0, rule 9 can fail for the two taken together, but only if the same values were given different rewards. Pooling them would let a box that's passed over be the best.
+None.
 
 ## Rules that always hold
+A box is a real one here, unless it's called planned.
+
 1. Every point of my ranges is in exactly one leaf box, and no other point is in any.
 2. A box's trial count is its own trials plus those of its children.
 3. No box is split before its required number of results has arrived.
 4. Every suggestion lies in my ranges.
 5. A reward counts once, for the box that it was suggested from, however late it comes. A report that's refused changes nothing.
-6. Each trial goes where the optimistic estimate is highest.
+6. Each trial goes where the optimistic estimate is highest. Planned boxes count in that just as real ones do.
 7. Every search can be saved, and what's read back goes on as the original would.
 8. The best region is never one that's passed over, and has at least `min_results` results of its own whenever any box has.
-9. With a `noise` of 0 and a `min_results` of 1, no values that were tried have a higher average reward than the ones that `best` names.
+9. With a `noise` of 0 and a `min_results` of 1, no values that were tried have a higher average reward than the ones that `best` names. This leaves out what's held, and assumes that the same values always earn the same reward.
 10. `waiting()` lists exactly the trials that can still be reported, once each, with the values that were suggested for them, also after a save and a read.
+11. Every trial that wasn't canceled counts exactly once, either as held or in the box whose center it tried, also after a save and a read.
+12. With `look_ahead` on, no box that can be halved, real or planned, has more trials of its own than it requires results.
+13. If each trial is reported or canceled before the next is suggested, `look_ahead` changes no suggestion, box or best region.
 
 ## Other rules
 - Trial ids count up from 1, and a search never reuses one. An id means something only to the search that gave it out.
@@ -22,17 +27,31 @@
 - A value on a cut belongs to the upper half.
 - Of two sides that are equally wide, the earlier setting's is halved.
 - A box with no floating-point number left between its ends, on any side, stays a leaf and has size 0.
-- A box with no trials has an infinite score. One with trials but no results is scored on its parent's average.
+- A box with no trials has an infinite score. One with trials but no results is scored on the average of the nearest box around it that has one, or else on 0.
 - Waiting trials lower the uncertainty in a box's score, which spreads a batch out. They don't lower it for the best region, though like every suggestion they count in t.
 - Of two children with equal estimates, the one with fewer trials is chosen, and then the lower half.
 - The best region is chosen by the four steps in README.md. An interval whose top equals another's bottom isn't passed over.
-- A leaf always suggests its center, so until the root is split, every suggestion is the middle of the ranges.
+- Each box is judged by its own results, even where two share a center.
+- With `look_ahead` off, a leaf always suggests its center, so until the root is split, every suggestion is the middle of the ranges.
 - A reward that arrives after its box was split stays with that box, and doesn't go to a child.
 - A trial counts from its suggestion, and becomes a result when it's reported. Only results let a box split.
 - A box requires enough results for two standard errors to fit in its allowance for size, and never fewer than `min_results`.
-- Values that never get a reward go on being suggested. It's for the user to report a poor reward for them.
+- Values that never get a reward go on being suggested, or with `look_ahead` on, those around them do. It's for the user to report a poor reward for them.
 - A trial waits until it's reported or canceled, and never times out. A reward that isn't finite is refused, and its trial goes on waiting.
 - A canceled trial leaves every box's counts, but still counts as a suggestion in t.
 - A saved search is refused if its ranges or options are invalid, it has more trials than suggestions, it lists a box or an id twice, it names a box that doesn't exist or an id that wasn't given out, or a box that it lists as measured has no results or an average that isn't finite.
 - It's also refused if a box that was split has too few results for its options, and that would move a result or a waiting trial to another region.
 - A saved search has no checksum.
+
+## Looking ahead
+- `look_ahead` is off unless I say, and in a search that was saved before there was such an option.
+- With it on, a box is full if it can be halved, and has as many trials of its own, waiting or reported, as it requires results.
+- A suggestion passes through a full box into one of its halves, which is planned if the box hasn't been split. It goes to the center of the first box on its way that isn't full.
+- In choosing the way, a box's average and trials include the planned boxes inside it. A box that isn't full has its score as its estimate.
+- Scores that borrow the same average are compared by their allowances to find the one that sets a box's estimate. That only differs from comparing the scores if two are within rounding of each other, and never with a `noise` of 0.
+- A cancel can leave a box no longer full. The trials in its planned halves stay where they are.
+- A trial in a planned box is held. `boxes()` and `best()` leave out planned boxes and what's held, though a held trial counts in t.
+- When a box is split, its halves keep their trials and results. A half that has its required results is split in the same report, with all of the lower half done before the upper.
+- A saved search is refused if it has something held with the option off, or held in a box that its ranges can't have.
+- It's also refused if it breaks rule 12, as when the option was edited to on, or if it has something held and its options no longer give it the same real boxes.
+- Suggesting 100,000 trials and then reporting them, in any order, takes seconds at most, even with a `noise` of 0.
