@@ -7,22 +7,36 @@
 part proofs/estimating
 
 import ./tally { Tally }
-import ./tree { Tree, adds_up, differs_only_around, is_inside }
+import ./tree { Tree, differs_only_around, is_inside }
 
-// Remembers the higher of each box's children's estimates, so that choosing a leaf only takes one
-// walk down the tree. A leaf's ceiling is infinite.
-internal type Estimates { pub readonly age: Int, ceilings: List<F64> }
+// What a box's score adds to its average.
+data Allowances { size: F64, uncertainty: F64 }
+
+fn Allowances.added_to(self, average: F64) -> F64 { average + @size + @uncertainty }
+
+// A box with no results borrows an average, which moves with every report nearby. Its estimate is
+// kept without that average, so that it only changes when the box or one inside it does.
+type Estimate = untried | borrowing(Allowances) | known(F64)
+
+fn Estimate.value(self, borrowed: F64) -> F64 {
+  match self {
+    :untried => F64.infinity()
+    :borrowing(allowances) => allowances.added_to(borrowed)
+    :known(estimate) => estimate
+  }
+}
+
+// Remembers each box's estimate, so that choosing a leaf only takes one walk down the tree.
+internal type Estimates { pub readonly age: Int, of_boxes: List<Estimate> }
 
 internal fn Estimates.new(tree: Tree, age: Int) -> Estimates {
   claim result.age == age and result.are_current(tree)
 
-  var estimates = Estimates { age, ceilings: List.filled(tree.nodes.size, F64.infinity()) }
+  var estimates = Estimates { age, of_boxes: List.filled(tree.nodes.size, Estimate.untried) }
   for at in reverse 0..tree.nodes.size {
-    invariant every other, node in tree.nodes {
-      if other >= at or node.is_leaf() { estimates.is_current(tree, other) }
-    }
+    invariant every other in at..tree.nodes.size { estimates.is_current(tree, other) }
 
-    estimates.update_ceiling(tree, at)
+    estimates.update_one(tree, at)
   }
 
   estimates
@@ -41,12 +55,12 @@ internal fn Estimates.set_own(edit self, edit tree: Tree, at: Size, own: Tally) 
   spec before = tree
   tree.set_own(at, own)
   spec stale = self
-  @ceilings.grow_to(tree.nodes.size, F64.infinity())
+  @of_boxes.grow_to(tree.nodes.size, :untried)
   proof only_outer_boxes_go_stale(stale, before, self, tree, at)
   @update(tree, at)
 }
 
-// Works out the ceilings again, from a box that has changed up to the root.
+// Works out the estimates again, from a box that has changed up to the root.
 fn Estimates.update(edit self, tree: Tree, changed: Size) {
   proved require changed < tree.nodes.size and @are_current_except_around(tree, changed)
   claim @age == old @age and @are_current(tree)
@@ -57,7 +71,7 @@ fn Estimates.update(edit self, tree: Tree, changed: Size) {
     decreases at
     invariant at < tree.nodes.size and @are_current_except_around(tree, at)
 
-    @update_ceiling(tree, at)
+    @update_one(tree, at)
     at = tree.nodes[at].parent else break
   }
 }
@@ -70,12 +84,13 @@ internal fn Estimates.most_promising_leaf(self, tree: Tree) -> Size {
   claim result < tree.nodes.size and tree.nodes[result].is_leaf()
   claim terminates
 
-  var at: Size = 0
+  var at: Size = 0, borrowed = 0.0
   while tree.nodes[at].children is some((lower, upper)) {
     decreases tree.nodes.size - at
 
     // Each step down has taken a half that's at least as promising as the other.
     invariant at < tree.nodes.size and is_most_promising(tree, at, @age)
+    invariant identical(borrowed, average_around(tree, at))
 
     // The remembered estimates of both halves are the true ones.
     proof {
@@ -83,74 +98,79 @@ internal fn Estimates.most_promising_leaf(self, tree: Tree) -> Size {
       estimate_is_optimistic(self, tree, upper)
     }
 
-    at = if @rank(tree, upper) > @rank(tree, lower) { upper } else { lower }
+    borrowed = tree.nodes[at].total.average else borrowed
+    at = if @rank(tree, upper, borrowed) > @rank(tree, lower, borrowed) { upper } else { lower }
   }
 
   at
 }
 
-fn Estimates.rank(self, tree: Tree, at: Size) -> (F64, Int) {
-  proved require @fits(tree) and 0 < at < tree.nodes.size
+fn Estimates.rank(self, tree: Tree, at: Size, borrowed: F64) -> (F64, Int) {
+  proved require @fits(tree) and at < tree.nodes.size
 
-  (@estimate(tree, at), -tree.nodes[at].total.trials)
+  (@of_boxes[at].value(borrowed), -tree.nodes[at].total.trials)
 }
 
-fn Estimates.update_ceiling(edit self, tree: Tree, at: Size) {
+fn Estimates.update_one(edit self, tree: Tree, at: Size) {
   proved require @fits(tree) and at < tree.nodes.size
-  claim @age == old @age and @fits(tree)
-  claim if not tree.nodes[at].is_leaf() { @is_current(tree, at) }
+  claim @age == old @age and @is_current(tree, at)
   claim every other in 0..tree.nodes.size {
     if (old self).is_current(tree, other) and tree.nodes[at].parent != other {
       @is_current(tree, other)
     }
   }
 
-  (lower, upper) = tree.nodes[at].children else return
-  @ceilings[at] = max(@estimate(tree, lower), @estimate(tree, upper))
+  @of_boxes[at] = @work_out(tree, at)
 }
 
-fn Estimates.estimate(self, tree: Tree, at: Size) -> F64 {
-  proved require @fits(tree) and 0 < at < tree.nodes.size
-
-  min(score(tree, at, @age), @ceilings[at])
-}
-
+// A box's estimate, from those that are remembered for its halves.
+//
 // A trial that's still out lowers the uncertainty as a result does, and a box with no results
-// borrows its parent's average, so that a batch is spread out. Both mislead the search if trials
-// are left waiting while others are reported, so it's for the user to report or cancel them all.
-fn score(tree: Tree, at: Size, age: Int) -> F64 {
-  proved require 0 < at < tree.nodes.size
+// borrows an average, so that a batch is spread out. Both mislead the search if trials are left
+// waiting while others are reported, so it's for the user to report or cancel them all.
+fn Estimates.work_out(self, tree: Tree, at: Size) -> Estimate {
+  proved require @fits(tree) and at < tree.nodes.size
 
   node = tree.nodes[at]
-  if node.total.trials == 0 { return F64.infinity() }
-  average = node.total.average else parents_average(tree, at)
-
-  average
-    + tree.options.size_allowance(node.region.size())
-    + tree.options.uncertainty_allowance(node.total.trials, age)
+  if node.total.trials == 0 { return :untried }
+  allowances = allowances_of(tree, at, @age)
+  average = node.total.average else return :borrowing(allowances)
+  score = allowances.added_to(average)
+  (lower, upper) = node.children else return :known(score)
+  :known(min(score, max(@of_boxes[lower].value(average), @of_boxes[upper].value(average))))
 }
 
-fn parents_average(tree: Tree, at: Size) -> F64 {
-  proved require 0 < at < tree.nodes.size
+fn allowances_of(tree: Tree, at: Size, age: Int) -> Allowances {
+  proved require at < tree.nodes.size and tree.nodes[at].total.trials > 0
 
-  parent = tree.nodes[at].parent else panic("the root is never scored")
+  node = tree.nodes[at]
+  Allowances {
+    size: tree.options.size_allowance(node.region.size()),
+    uncertainty: tree.options.uncertainty_allowance(node.total.trials, age),
+  }
+}
 
-  // The parent needed results of its own to be split, and its total includes them.
-  prove tree.nodes[parent].own.results > 0 and adds_up(tree.nodes, parent)
-  tree.nodes[parent].total.average else panic("a box that has been split has results")
+// The average of the nearest box around this one that has any results, or else 0.
+spec fn average_around(tree: Tree, at: Size) -> F64 {
+  require at < tree.nodes.size
+  decreases at
+
+  parent = tree.nodes[at].parent else return 0.0
+  tree.nodes[parent].total.average else average_around(tree, parent)
 }
 
 // A box's optimistic estimate, worked out from the tree with nothing remembered.
 spec fn optimistic(tree: Tree, at: Size, age: Int) -> F64 {
-  require 0 < at < tree.nodes.size
+  require at < tree.nodes.size
   decreases tree.nodes.size - at
 
-  ceiling = match tree.nodes[at].children {
-    some((lower, upper)) => max(optimistic(tree, lower, age), optimistic(tree, upper, age))
-    none => F64.infinity()
-  }
-
-  min(score(tree, at, age), ceiling)
+  node = tree.nodes[at]
+  if node.total.trials == 0 { return F64.infinity() }
+  allowances = allowances_of(tree, at, age)
+  average = node.total.average else return allowances.added_to(average_around(tree, at))
+  score = allowances.added_to(average)
+  (lower, upper) = node.children else return score
+  min(score, max(optimistic(tree, lower, age), optimistic(tree, upper, age)))
 }
 
 // At no split on the way down to this box does the other half have a higher optimistic estimate.
@@ -165,20 +185,15 @@ internal spec fn is_most_promising(tree: Tree, at: Size, age: Int) -> Bool {
     and is_most_promising(tree, parent, age)
 }
 
-// No remembered ceiling is out of date.
+// No remembered estimate is out of date.
 internal spec fn Estimates.are_current(self, tree: Tree) -> Bool {
   opaque
 
   @fits(tree) and every at in 0..tree.nodes.size { @is_current(tree, at) }
 }
 
-spec fn Estimates.fits(self, tree: Tree) -> Bool { @ceilings.size == tree.nodes.size }
+spec fn Estimates.fits(self, tree: Tree) -> Bool { @of_boxes.size == tree.nodes.size }
 
 spec fn Estimates.is_current(self, tree: Tree, at: Int) -> Bool {
-  @fits(tree)
-    and 0 <= at < tree.nodes.size
-    and identical(@ceilings[at], match tree.nodes[at].children {
-      some((lower, upper)) => max(@estimate(tree, lower), @estimate(tree, upper))
-      none => F64.infinity()
-    })
+  @fits(tree) and 0 <= at < tree.nodes.size and identical(@of_boxes[at], @work_out(tree, at))
 }

@@ -187,7 +187,7 @@ internal spec fn is_inside(nodes: [Node], inner: Int, outer: Int) -> Bool {
   parent < inner and is_inside(nodes, parent, outer)
 }
 
-// Only the boxes that hold the changed one have other totals or children, and a new box is a leaf.
+// Only the boxes that hold the changed one have other totals or children, and a new box is empty.
 internal spec fn differs_only_around(before: [Node], after: [Node], changed: Int) -> Bool {
   before.size <= after.size and every at, node in after {
     if at < before.size {
@@ -196,7 +196,7 @@ internal spec fn differs_only_around(before: [Node], after: [Node], changed: Int
         and (is_inside(before, changed, at)
           or (identical(node.total, before[at].total) and node.children == before[at].children))
     } else {
-      node.is_leaf()
+      node.is_leaf() and node.total.trials == 0
     }
   }
 }
