@@ -1,18 +1,30 @@
-// Finds the leaf to try next.
+// Finds the box to try next.
 //
 // A box's score is its average plus its allowances for size and uncertainty. Its optimistic
-// estimate is that score, or the higher of its children's estimates if that's less, since the best
-// point of a box has to be in one of its halves.
+// estimate is that score, or for a full box, the higher of its children's estimates if that's less,
+// since the best point of a box has to be in one of its halves.
 
 part proofs/estimating
 
 import ./tally { Tally }
-import ./tree { Tree, differs_only_around, is_inside }
+import ./tree { Node, Tree, differs_only_around, is_inside }
 
 // What a box's score adds to its average.
 data Allowances { size: F64, uncertainty: F64 }
 
 fn Allowances.added_to(self, average: F64) -> F64 { average + @size + @uncertainty }
+
+// Of two scores that share an average, this says which is higher, whatever that average is.
+fn Allowances.exceeds(self, other: Allowances) -> Bool {
+  @size + @uncertainty > other.size + other.uncertainty
+}
+
+// The allowances that set the estimate of a full box with no results: its own, or those of its
+// more promising half if they're less.
+fn Allowances.limited_by(self, lower: Allowances, upper: Allowances) -> Allowances {
+  higher = if upper.exceeds(lower) { upper } else { lower }
+  if @exceeds(higher) { higher } else { self }
+}
 
 // A box with no results borrows an average, which moves with every report nearby. Its estimate is
 // kept without that average, so that it only changes when the box or one inside it does.
@@ -26,7 +38,7 @@ fn Estimate.value(self, borrowed: F64) -> F64 {
   }
 }
 
-// Remembers each box's estimate, so that choosing a leaf only takes one walk down the tree.
+// Remembers each box's estimate, so that choosing a box only takes one walk down the tree.
 internal type Estimates { pub readonly age: Int, of_boxes: List<Estimate> }
 
 internal fn Estimates.new(tree: Tree, age: Int) -> Estimates {
@@ -49,6 +61,7 @@ internal fn Estimates.set_own(edit self, edit tree: Tree, at: Size, own: Tally) 
     and own.results >= tree.nodes[at].own.results
   proved require tree.nodes[0].total.trials - tree.nodes[at].own.trials + own.trials
     <= Int.max_value()
+  proved require tree.can_take(at, own.trials)
   claim @age == old @age and @are_current(tree)
   claim tree.has_set_own(old tree, at, own)
 
@@ -76,16 +89,16 @@ fn Estimates.update(edit self, tree: Tree, changed: Size) {
   }
 }
 
-// Walks down by the child with the higher estimate. A tie goes to the one with fewer trials, and
-// then to the lower half.
-internal fn Estimates.most_promising_leaf(self, tree: Tree) -> Size {
+// Walks down through the full boxes, by the child with the higher estimate. A tie goes to the one
+// with fewer trials, and then to the lower half.
+internal fn Estimates.most_promising_box(self, tree: Tree) -> Size {
   proved require @are_current(tree)
   claim is_most_promising(tree, result, @age)
-  claim result < tree.nodes.size and tree.nodes[result].is_leaf()
+  claim result < tree.nodes.size and tree.nodes[result].halves_if_full() is none
   claim terminates
 
   var at: Size = 0, borrowed = 0.0
-  while tree.nodes[at].children is some((lower, upper)) {
+  while tree.nodes[at].halves_if_full() is some((lower, upper)) {
     decreases tree.nodes.size - at
 
     // Each step down has taken a half that's at least as promising as the other.
@@ -134,10 +147,19 @@ fn Estimates.work_out(self, tree: Tree, at: Size) -> Estimate {
   node = tree.nodes[at]
   if node.total.trials == 0 { return :untried }
   allowances = allowances_of(tree, at, @age)
-  average = node.total.average else return :borrowing(allowances)
+  average = node.total.average else return :borrowing(@limit(node, allowances))
   score = allowances.added_to(average)
-  (lower, upper) = node.children else return :known(score)
+  (lower, upper) = node.halves_if_full() else return :known(score)
   :known(min(score, max(@of_boxes[lower].value(average), @of_boxes[upper].value(average))))
+}
+
+// The halves of a box with no results have none either. One that's untried sets no limit.
+fn Estimates.limit(self, node: Node, own: Allowances) -> Allowances {
+  proved require if node.children is some((lower, upper)) { lower < upper < @of_boxes.size }
+
+  (lower, upper) = node.halves_if_full() else return own
+  (:borrowing(first), :borrowing(second)) = (@of_boxes[lower], @of_boxes[upper]) else return own
+  own.limited_by(first, second)
 }
 
 fn allowances_of(tree: Tree, at: Size, age: Int) -> Allowances {
@@ -166,20 +188,33 @@ spec fn optimistic(tree: Tree, at: Size, age: Int) -> F64 {
 
   node = tree.nodes[at]
   if node.total.trials == 0 { return F64.infinity() }
-  allowances = allowances_of(tree, at, age)
-  average = node.total.average else return allowances.added_to(average_around(tree, at))
-  score = allowances.added_to(average)
-  (lower, upper) = node.children else return score
+  average = node.total.average
+    else return limiting_allowances(tree, at, age).added_to(average_around(tree, at))
+
+  score = allowances_of(tree, at, age).added_to(average)
+  (lower, upper) = node.halves_if_full() else return score
   min(score, max(optimistic(tree, lower, age), optimistic(tree, upper, age)))
 }
 
-// At no split on the way down to this box does the other half have a higher optimistic estimate.
+// The same for a box with trials but no results, less the average that every score in it borrows.
+spec fn limiting_allowances(tree: Tree, at: Size, age: Int) -> Allowances {
+  require at < tree.nodes.size and tree.nodes[at].total.trials > 0
+  decreases tree.nodes.size - at
+
+  own = allowances_of(tree, at, age)
+  (lower, upper) = tree.nodes[at].halves_if_full() else return own
+  if tree.nodes[lower].total.trials == 0 or tree.nodes[upper].total.trials == 0 { return own }
+  own.limited_by(limiting_allowances(tree, lower, age), limiting_allowances(tree, upper, age))
+}
+
+// Each box on the way down to this one is full, and its other half has no higher optimistic
+// estimate.
 internal spec fn is_most_promising(tree: Tree, at: Size, age: Int) -> Bool {
   decreases at
 
   node = tree.nodes.get(at) else return false
   parent = node.parent else return true
-  (lower, upper) = tree.nodes[parent].children else return false
+  (lower, upper) = tree.nodes[parent].halves_if_full() else return false
   other_half = if at == lower { upper } else { lower }
   not (optimistic(tree, other_half, age) > optimistic(tree, at, age))
     and is_most_promising(tree, parent, age)

@@ -1,3 +1,4 @@
+import random
 import ./region { Range, Region }
 import ./scoring { Options }
 
@@ -15,7 +16,7 @@ fn measure(edit tree: Tree, at: Size, reward: F64) {
 
 fn start(edit tree: Tree, at: Size) { tree.set_own(at, tree.nodes[at].own.with_trial()) }
 
-fn choice(tree: Tree, age: Int = 1) -> Size { Estimates.new(tree, age).most_promising_leaf(tree) }
+fn choice(tree: Tree, age: Int = 1) -> Size { Estimates.new(tree, age).most_promising_box(tree) }
 
 test "a box that hasn't been tried comes before the best of averages" {
   var tree = split_tree(0.5)
@@ -60,5 +61,56 @@ test "updated estimates are the same as new ones" (steps: List<(u8, i8?)>) {
     own = outcome.map(reward => started.with_result(F64(reward) / 100.0)) else started
     estimates.set_own(edit tree, at, own)
     expect estimates == Estimates.new(tree, 3)
+  }
+}
+
+fn new_plan(noise: F64) -> Tree {
+  whole = Region.of_ranges([Range { low: 0.0, high: 8.0 }])
+  Tree.new(whole, Options { noise, steepness: 1.0, look_ahead: true })
+}
+
+fn center_of_choice(tree: Tree) -> F64 { tree.nodes[choice(tree)].region.center()[0] }
+
+test "a plan fills each level before the next, and goes back to a box that's no longer full" {
+  var plan = new_plan(0.0)
+  for center in [4.0, 2.0, 6.0, 1.0, 5.0, 3.0, 7.0, 0.5] {
+    expect center_of_choice(plan) == center
+    start(edit plan, choice(plan))
+  }
+
+  plan.set_own(2, plan.nodes[2].own.without_trial())
+  expect center_of_choice(plan) == 6.0
+}
+
+// An estimate as the rule gives it, from each box's whole score.
+fn plain_estimate(tree: Tree, at: Size, borrowed: F64) -> F64 {
+  node = tree.nodes[at]
+  if node.total.trials == 0 { return F64.infinity() }
+  average = node.total.average else borrowed
+  score = average
+    + tree.options.size_allowance(node.region.size())
+    + tree.options.uncertainty_allowance(node.total.trials, 3)
+
+  (lower, upper) = node.halves_if_full() else return score
+  min(score, max(plain_estimate(tree, lower, average), plain_estimate(tree, upper, average)))
+}
+
+test "a plan's remembered estimates are the plain ones, whatever average is borrowed" {
+  var plan = new_plan(each(0.0, 0.01, 0.1)), rng = random.new(each(0..5))
+  var estimates = Estimates.new(plan, 3)
+  for _ in 0..300 {
+    next = estimates.most_promising_box(plan)
+    estimates.set_own(edit plan, next, plan.nodes[next].own.with_trial())
+    at = rng.below(plan.nodes.size)
+    own = plan.nodes[at].own
+    if own.waiting() == 0 or rng.chance(0.5) { continue }
+    settled = if rng.chance(0.3) { own.with_result(rng.float()) } else { own.without_trial() }
+    estimates.set_own(edit plan, at, settled)
+  }
+
+  expect estimates == Estimates.new(plan, 3)
+  for at, estimate in estimates.of_boxes {
+    borrowed = rng.normal()
+    expect estimate.value(borrowed) == plain_estimate(plan, at, borrowed)
   }
 }

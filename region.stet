@@ -105,9 +105,7 @@ internal fn Region.halves(self) -> (Region, Region)? {
 }
 
 // Whether some side has a number halfway between its ends.
-pub spec fn Region.can_be_halved(self) -> Bool {
-  any span in @spans { span.halfway() is not none }
-}
+pub fn Region.can_be_halved(self) -> Bool { @spans.any(span => span.halfway() is not none) }
 
 internal spec fn Region.is_halved_at_most(self, times: Int) -> Bool {
   every span in @spans { span.halvings <= times }

@@ -81,7 +81,7 @@ fn regrow(take boxes: Tree, measured: [Measured], suggested: Size) -> Tree? {
     Measured { box, results, average } = each
     if box >= boxes.nodes.size or boxes.nodes[box].own.trials > 0 { return none }
     if results == 0 or not average.is_finite() { return none }
-    if not has_room(boxes, results, suggested) { return none }
+    if not has_room(boxes, box, results, suggested) { return none }
     boxes.set_own(box, Tally.of_results(results, average))
   }
 
@@ -106,7 +106,7 @@ fn Search.restore_waiting(edit self, waiting: Waiting) -> Bool {
 
   Waiting { id, box } = waiting
   if box >= @tree.nodes.size or not 1 <= id <= @suggested or @waiting.has(id) { return false }
-  if not has_room(@tree, 1, @suggested) { return false }
+  if not has_room(@tree, box, 1, @suggested) { return false }
   proof tree.the_root_has_the_most_trials(@tree)
 
   @estimates.set_own(edit @tree, box, @tree.nodes[box].own.with_trial())
@@ -115,8 +115,13 @@ fn Search.restore_waiting(edit self, waiting: Waiting) -> Bool {
 }
 
 // Each trial was once suggested. This also keeps the totals from overflowing.
-fn has_room(boxes: Tree, more_trials: Size, suggested: Size) -> Bool {
+fn has_room(boxes: Tree, box: Size, more_trials: Size, suggested: Size) -> Bool {
+  proved require box < boxes.nodes.size
+
+  proof tree.the_root_has_the_most_trials(boxes)
+
   boxes.nodes[0].total.trials <= suggested - more_trials
+    and boxes.can_take(box, boxes.nodes[box].own.trials + more_trials)
 }
 
 // No trial is waiting, and there are no more results than suggestions.

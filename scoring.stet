@@ -10,6 +10,8 @@ pub data Options {
   steepness: F64,
   // The fewest results of its own that any box needs before it's split.
   min_results: Int = 1,
+  // Whether trials may go to the halves of a box whose own results are still out.
+  look_ahead: Bool = false,
 }
 
 pub type InvalidOption = noise | steepness | min_results

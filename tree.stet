@@ -1,4 +1,7 @@
 // The tree of boxes. Only this module can change one, and its claims keep the tree sound.
+//
+// A tree that looks ahead is a plan. It halves a box as soon as enough trials have been started
+// there, and keeps the halves if some of those are canceled.
 
 part proofs/counting, proofs/covering
 
@@ -14,13 +17,23 @@ pub type Node {
   pub readonly children: (Size, Size)? = none,
   // The results of its own that the box needs before it's split.
   pub readonly required_results: Int,
-  // The trials that were suggested from this box while it was a leaf.
+  // The trials that were suggested at this box's own center.
   pub readonly own: Tally = Tally.empty(),
   // Those, and the trials of every box inside it.
   pub readonly total: Tally = Tally.empty(),
 }
 
 pub fn Node.is_leaf(self) -> Bool { @children is none }
+
+// The halves that a suggestion goes on to, if this box has had all the trials that it needs.
+internal fn Node.halves_if_full(self) -> (Size, Size)? {
+  if @own.trials >= @required_results { @children } else { none }
+}
+
+// Whether a box has had enough to be halved, if it can be.
+fn Node.is_due(self, options: Options) -> Bool {
+  (if options.look_ahead { @own.trials } else { @own.results }) >= @required_results
+}
 
 fn Node.new(take region: Region, parent: Size?, options: Options) -> Node {
   Node { required_results: options.required_results(region.size()), region, parent }
@@ -41,9 +54,15 @@ internal type Tree { pub readonly options: Options, pub readonly nodes: List<Nod
       node.region.is_cut_into(@nodes[lower].region, @nodes[upper].region)
     }
   }
-  claim every node in @nodes { node.is_leaf() or node.own.results >= node.required_results }
   claim every node in @nodes {
-    if node.is_leaf() and node.region.can_be_halved() { node.own.results < node.required_results }
+    if @options.look_ahead {
+      node.own.trials <= node.required_results or not node.region.can_be_halved()
+    } else {
+      node.is_leaf() or node.own.results >= node.required_results
+    }
+  }
+  claim every node in @nodes {
+    if node.is_leaf() and node.region.can_be_halved() { not node.is_due(@options) }
   }
   claim every node in @nodes {
     node.required_results == @options.required_results(node.region.size())
@@ -56,18 +75,25 @@ internal fn Tree.new(take whole: Region, options: Options) -> Tree {
   Tree { nodes: [Node.new(whole, none, options)], options }
 }
 
-// Replaces a box's own tally, and splits the box if it's now well measured.
+// Replaces a box's own tally, and splits the box if that's now due.
 internal fn Tree.set_own(edit self, at: Size, own: Tally) {
   proved require at < @nodes.size and own.results >= @nodes[at].own.results
   proved require @nodes[0].total.trials - @nodes[at].own.trials + own.trials <= Int.max_value()
+  proved require @can_take(at, own.trials)
   claim @has_set_own(old self, at, own)
   claim differs_only_around(old @nodes, @nodes, at)
 
   proof the_root_has_the_most_trials(self)
   recount(edit @nodes, at, own)
-  if @nodes[at].is_leaf() and own.results >= @nodes[at].required_results {
-    split(edit @nodes, at, @options)
-  }
+  if @nodes[at].is_leaf() and @nodes[at].is_due(@options) { split(edit @nodes, at, @options) }
+}
+
+// Whether a box may have this many trials of its own.
+internal fn Tree.can_take(self, at: Size, trials: Int) -> Bool {
+  proved require at < @nodes.size
+
+  node = @nodes[at]
+  not @options.look_ahead or trials <= node.required_results or not node.region.can_be_halved()
 }
 
 // Whether this is the tree from before, with one box's own tally replaced and no other.

@@ -56,3 +56,17 @@ test "a box that's a single point stays a leaf" {
   tree.finish(0, [1.0, 1.0])
   expect tree.nodes.size == 1
 }
+
+test "a plan halves a box on its last required trial, and keeps the halves after a cancel" {
+  options = Options { noise: 0.5, steepness: 1.0, min_results: 2, look_ahead: true }
+  var plan = Tree.new(Region.of_ranges([Range { low: 0.0, high: 8.0 }]), options)
+  plan.start(0, 1)
+  expect plan.nodes.size == 1
+
+  plan.start(0, 1)
+  expect plan.nodes[0].halves_if_full() == (1, 2) and not plan.can_take(0, 3)
+  expect plan.nodes.map(node => node.required_results) == [2, 4, 4]
+
+  plan.set_own(0, plan.nodes[0].own.without_trial())
+  expect plan.nodes[0].halves_if_full() is none and plan.nodes.size == 3
+}

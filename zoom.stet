@@ -155,7 +155,7 @@ pub fn Search.waiting(self) -> List<Suggestion> {
   out
 }
 
-// Starts a trial at the center of the most promising leaf.
+// Starts a trial at the center of the most promising box.
 pub fn Search.suggest(edit self) -> Suggestion fails OutOfIds {
   claim fails == (old @suggested == last_id)
   claim if fails { identical(self, old self) }
@@ -188,7 +188,7 @@ pub fn Search.suggest(edit self) -> Suggestion fails OutOfIds {
   id = @suggested + 1
   if @estimates.age != age_after(id) { @estimates = Estimates.new(@tree, age_after(id)) }
 
-  at = @estimates.most_promising_leaf(@tree)
+  at = @estimates.most_promising_box(@tree)
   values = @tree.nodes[at].region.center()
   proof tree.leaves_cover_the_root(@tree, values)
   proof tree.the_root_has_the_most_trials(@tree)
