@@ -6,7 +6,7 @@ pub proof fn leaves_cover_the_ranges(search: Search, point: List<F64>) {
   claim is_in_ranges(point, search.ranges)
     == any box in search.boxes() { box.is_leaf() and box.region.contains(point) }
 
-  tree.leaves_cover_the_root(search.tree, point)
+  tree.leaves_cover_the_root(search.real_tree(), point)
 }
 
 pub proof fn leaves_never_overlap(search: Search, first: Size, second: Size, point: List<F64>) {
@@ -16,7 +16,7 @@ pub proof fn leaves_never_overlap(search: Search, first: Size, second: Size, poi
 
   claim not (boxes[first].region.contains(point) and boxes[second].region.contains(point))
 
-  tree.leaves_cover_the_root(search.tree, point)
+  tree.leaves_cover_the_root(search.real_tree(), point)
 }
 
 pub proof fn trial_counts_add_up(search: Search) {

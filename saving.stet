@@ -52,12 +52,20 @@ pub Search is StandIn {
     claim if result is some(search) { has_these_waiting(search, (old saved).waiting) }
 
     fresh = Search.new(saved.ranges, saved.options) catch _ { return none }
-    boxes = try regrow(fresh.tree, saved.measured, saved.suggested)
+    var boxes = fresh.tree, real = fresh.real
+    if not regrow(edit boxes, edit real, saved.measured, saved.suggested) { return none }
     if not saved.measured.all(each => saved.is_in_place(each.box, boxes)) { return none }
     if not saved.waiting.all(each => saved.is_in_place(each.box, boxes)) { return none }
 
     estimates = Estimates.new(boxes, age_after(saved.suggested))
-    var search = Search { ranges: fresh.ranges, tree: boxes, estimates, suggested: saved.suggested }
+    var search = Search {
+      ranges: fresh.ranges,
+      tree: boxes,
+      real,
+      estimates,
+      suggested: saved.suggested,
+    }
+
     for waiting in saved.waiting {
       if not search.restore_waiting(waiting) { return none }
     }
@@ -67,25 +75,24 @@ pub Search is StandIn {
 }
 
 // Gives each box its results, which splits those that were split before.
-fn regrow(take boxes: Tree, measured: [Measured], suggested: Size) -> Tree? {
+fn regrow(edit boxes: Tree, edit real: RealBoxes?, measured: [Measured], suggested: Size) -> Bool {
   proved require has_only_results(boxes, suggested)
-  claim if result is some(grown) {
-    has_only_results(grown, suggested)
-      and identical(grown.nodes[0].region, (old boxes).nodes[0].region)
-  }
+  claim has_only_results(boxes, suggested)
+    and identical(boxes.nodes[0].region, (old boxes).nodes[0].region)
 
   for each in measured {
     invariant has_only_results(boxes, suggested)
       and identical(boxes.nodes[0].region, (old boxes).nodes[0].region)
 
     Measured { box, results, average } = each
-    if box >= boxes.nodes.size or boxes.nodes[box].own.trials > 0 { return none }
-    if results == 0 or not average.is_finite() { return none }
-    if not has_room(boxes, box, results, suggested) { return none }
+    if box >= boxes.nodes.size or boxes.nodes[box].own.trials > 0 { return false }
+    if results == 0 or not average.is_finite() { return false }
+    if not has_room(boxes, box, results, suggested) { return false }
     boxes.set_own(box, Tally.of_results(results, average))
+    catch_up(edit real, boxes, box)
   }
 
-  boxes
+  true
 }
 
 // Whether a position in the regrown tree is a half of the same box as when it was saved. If a box
@@ -110,6 +117,7 @@ fn Search.restore_waiting(edit self, waiting: Waiting) -> Bool {
   proof tree.the_root_has_the_most_trials(@tree)
 
   @estimates.set_own(edit @tree, box, @tree.nodes[box].own.with_trial())
+  catch_up(edit @real, @tree, box)
   @waiting[id] = box
   true
 }

@@ -11,6 +11,7 @@ must not panic
 part laws, saving
 
 import ./optimism { Estimates, is_most_promising }
+import ./real { RealBoxes }
 import ./region { is_in_ranges }
 import ./scoring { age_after }
 import ./tally
@@ -30,6 +31,9 @@ pub data Suggestion { id: Int, values: List<F64> }
 // The best region so far. `values` is its center, and is what to use if the search stops now.
 // `average` is of the `results` from anywhere in the region.
 pub data Best { region: Region, values: List<F64>, average: F64, results: Int }
+
+// The trials that are in planned boxes, and how many of those have a result.
+pub data Held { trials: Int, results: Int }
 
 pub type SetupError = no_ranges | invalid_range(Int) | invalid_option(InvalidOption)
 
@@ -67,7 +71,10 @@ OutOfIds is Shown {
 
 pub type Search {
   pub readonly ranges: List<Range>,
+  // Every box that a trial can go to. With `look_ahead`, that includes the planned ones.
   tree: Tree,
+  // With `look_ahead`, the boxes that aren't just planned.
+  real: RealBoxes?,
   estimates: Estimates,
   // The number of suggestions so far, which is also the id of the latest.
   suggested: Int = 0,
@@ -100,7 +107,7 @@ pub type Search {
   // So a trial keeps its values for as long as it waits.
   claim every pub method {
     every id, at in @waiting {
-      id > old @suggested or waits_at(old self, id, @boxes()[at].region.center())
+      id > old @suggested or waits_at(old self, id, @tree.nodes[at].region.center())
     }
   }
 
@@ -129,14 +136,26 @@ pub fn Search.new(ranges: [Range], options: Options) -> Search fails SetupError 
   if options.problem() is some(option) { fail :invalid_option(option) }
 
   boxes = Tree.new(Region.of_ranges(ranges), options)
-  Search { ranges, estimates: Estimates.new(boxes, age_after(0)), tree: boxes }
+  real = if options.look_ahead { some(RealBoxes.new(boxes.nodes[0].region, options)) } else { none }
+  Search { ranges, real, estimates: Estimates.new(boxes, age_after(0)), tree: boxes }
 }
 
 pub fn Search.options(self) -> Options { @tree.options }
 
 // Every box in the tree, starting with the one for the whole of the ranges. A box keeps its
-// position as the tree grows.
-pub fn Search.boxes(self) -> [Node] { @tree.nodes }
+// position as the tree grows. Planned boxes are left out, and so is what's held in them.
+pub fn Search.boxes(self) -> [Node] { @real_tree().nodes }
+
+fn Search.real_tree(self) -> read Tree {
+  if @real is some(real) { real.tree } else { @tree }
+}
+
+// Counts the trials that `boxes` and `best` leave out until their boxes become real.
+pub fn Search.held(self) -> Held {
+  all = @tree.nodes[0].total
+  listed = @boxes()[0].total
+  Held { trials: all.trials - listed.trials, results: all.results - listed.results }
+}
 
 pub fn Search.is_waiting_for(self, id: Int) -> Bool { @waiting.has(id) }
 
@@ -167,8 +186,8 @@ pub fn Search.suggest(edit self) -> Suggestion fails OutOfIds {
 
   claim if succeeds {
     @waiting.get(result.id) is some(at)
-      and (old self).boxes().get(at) is some(box)
-      and box.is_leaf()
+      and (old self).tree.nodes.get(at) is some(box)
+      and if @options().look_ahead { not is_full(box) } else { box.is_leaf() }
       and box.region.contains(result.values)
       and is_most_promising((old self).tree, at, age_after(result.id))
   }
@@ -177,12 +196,12 @@ pub fn Search.suggest(edit self) -> Suggestion fails OutOfIds {
   claim if succeeds { has_the_same_other_trials(old self, self, result.id) }
   claim if succeeds { trials(self) == trials(old self) + 1 }
   claim if succeeds {
-    every at, box in @boxes() {
+    every at, box in @tree.nodes {
       box.own.trials == own_tally(old self, at).trials + one_if(@waiting.get(result.id) == at)
     }
   }
 
-  claim every at in 0..@boxes().size { has_the_same_results(old self, self, at) }
+  claim every at in 0..@tree.nodes.size { has_the_same_results(old self, self, at) }
 
   if @suggested == last_id { fail OutOfIds {} }
   id = @suggested + 1
@@ -194,6 +213,7 @@ pub fn Search.suggest(edit self) -> Suggestion fails OutOfIds {
   proof tree.the_root_has_the_most_trials(@tree)
 
   @estimates.set_own(edit @tree, at, @tree.nodes[at].own.with_trial())
+  catch_up(edit @real, @tree, at)
   @waiting[id] = at
   @suggested = id
   Suggestion { id, values }
@@ -208,12 +228,12 @@ pub fn Search.report(edit self, id: Int, reward: F64) fails TrialError {
   claim if succeeds { not @is_waiting_for(id) } else { identical(self, old self) }
   claim has_the_same_other_trials(old self, self, id)
   claim trials(self) == trials(old self) and @suggested == old @suggested
-  claim every at, box in @boxes() { box.own.trials == own_tally(old self, at).trials }
+  claim every at, box in @tree.nodes { box.own.trials == own_tally(old self, at).trials }
   claim if succeeds and (old @waiting).get(id) is some(at) {
     own_tally(self, at).has_gained(reward, own_tally(old self, at))
   }
 
-  claim every at in 0..@boxes().size {
+  claim every at in 0..@tree.nodes.size {
     (old @waiting).get(id) == at or has_the_same_results(old self, self, at)
   }
 
@@ -222,6 +242,7 @@ pub fn Search.report(edit self, id: Int, reward: F64) fails TrialError {
   proof tree.the_root_has_the_most_trials(@tree)
 
   @estimates.set_own(edit @tree, at, @tree.nodes[at].own.with_result(reward))
+  catch_up(edit @real, @tree, at)
   _ = @waiting.swap_remove(id)
 }
 
@@ -236,15 +257,20 @@ pub fn Search.cancel(edit self, id: Int) fails TrialError {
   claim has_the_same_other_trials(old self, self, id)
   claim if succeeds { trials(self) == trials(old self) - 1 }
   claim @suggested == old @suggested
-  claim every at, box in @boxes() {
+  claim every at, box in @tree.nodes {
     box.own.trials == own_tally(old self, at).trials - one_if((old @waiting).get(id) == at)
   }
 
-  claim every at in 0..@boxes().size { has_the_same_results(old self, self, at) }
+  claim every at in 0..@tree.nodes.size { has_the_same_results(old self, self, at) }
 
   at = @box_of_trial(id)
   @estimates.set_own(edit @tree, at, @tree.nodes[at].own.without_trial())
+  catch_up(edit @real, @tree, at)
   _ = @waiting.swap_remove(id)
+}
+
+fn catch_up(edit real: RealBoxes?, plan: Tree, changed: Size) {
+  if edit real is some(boxes) { boxes.catch_up(plan, changed) }
 }
 
 // Returns the region that the results support best. It's the whole of the ranges until a box has
@@ -275,10 +301,10 @@ pub fn Search.best(self) -> Best? {
     any box in @boxes() { describes(best, box) and has_earned_the_most(box, @boxes()) }
   }
 
-  box = @tree.nodes[@leading_box() else 0]
+  box = @boxes()[@leading_box() else 0]
   average = try box.total.average
   values = box.region.center()
-  proof tree.leaves_cover_the_root(@tree, values)
+  proof tree.leaves_cover_the_root(@real_tree(), values)
   proof with_no_noise_only_the_highest_remain(self, box)
 
   Best { region: box.region, values, average, results: box.total.results }
@@ -296,14 +322,14 @@ fn Search.leading_box(self) -> Size? {
   age = age_after(@suggested)
   highest_bottom = try @highest_bottom()
   var leader: (Size, F64)? = none
-  for at, node in @tree.nodes {
+  for at, node in @boxes() {
     invariant if leader is some((best_at, highest)) {
       best_at < at
-        and remains(self, @tree.nodes[best_at])
-        and identical(pessimistic_estimate(@tree.nodes[best_at], @options(), age), some(highest))
-        and is_unbeaten(self, best_at, @tree.nodes[..at])
+        and remains(self, @boxes()[best_at])
+        and identical(pessimistic_estimate(@boxes()[best_at], @options(), age), some(highest))
+        and is_unbeaten(self, best_at, @boxes()[..at])
     } else {
-      every box in @tree.nodes[..at] { not remains(self, box) }
+      every box in @boxes()[..at] { not remains(self, box) }
     }
 
     interval = @own_interval(node) else continue
@@ -326,7 +352,7 @@ fn Search.highest_bottom(self) -> F64? {
   claim is_highest_bottom(self, result, @boxes())
 
   var highest: F64? = none
-  for node in @tree.nodes {
+  for node in @boxes() {
     interval = @own_interval(node) else continue
     highest = max(highest else interval.bottom, interval.bottom)
   }
@@ -369,16 +395,20 @@ spec fn was_suggested(search: Search, id: Int) -> Bool { 1 <= id <= search.sugge
 
 // This trial is waiting, and these values are the center of its box.
 spec fn waits_at(search: Search, id: Int, values: List<F64>) -> Bool {
-  search.waiting.get(id) is some(at) and identical(values, search.boxes()[at].region.center())
+  search.waiting.get(id) is some(at) and identical(values, search.tree.nodes[at].region.center())
 }
 
 // A box that doesn't exist yet has no trials.
 spec fn own_tally(search: Search, at: Int) -> Tally {
-  search.boxes().get(at)?.own else Tally.empty()
+  search.tree.nodes.get(at)?.own else Tally.empty()
 }
 
-// The trials in the whole search, which are those of its first box.
-spec fn trials(search: Search) -> Int { search.boxes()[0].total.trials }
+// The trials in the whole search, whether or not they're held.
+spec fn trials(search: Search) -> Int { search.tree.nodes[0].total.trials }
+
+spec fn is_full(box: Node) -> Bool {
+  box.region.can_be_halved() and box.own.trials >= box.required_results
+}
 
 // Apart from this one, the same trials are waiting, and each for the same box.
 spec fn has_the_same_other_trials(before: Search, after: Search, id: Int) -> Bool {

@@ -1,0 +1,191 @@
+// Batches of trials, with and without `look_ahead`.
+
+import random
+import zoom { Held, Options, Range, Search, Suggestion }
+
+const unit = Range { low: 0.0, high: 1.0 }
+const exact = Options { noise: 0.0, steepness: 1.0, look_ahead: true }
+const nothing = Held { trials: 0, results: 0 }
+
+// The values of trials 1 to 7, in a search that has had no results.
+const first_seven: List<F64> = [0.5, 0.25, 0.75, 0.125, 0.625, 0.375, 0.875]
+
+fn reward_at(value: F64) -> F64 { 1.0 - (value - 0.375).abs() }
+
+fn suggest_values(edit search: Search, count: Size) -> List<F64> {
+  List.filled_by(count, _ => search.suggest().values[0])
+}
+
+fn report_all(edit search: Search, ids: [Int]) {
+  for id in ids { search.report(id, reward_at(first_seven[id - 1])) }
+}
+
+fn with_seven_out() -> Search {
+  var search = Search.new([unit], exact)
+  for at, value in first_seven {
+    expect search.suggest() == Suggestion { id: at + 1, values: [value] }
+  }
+
+  search
+}
+
+// The best region's center, its ends, its average and its count of results.
+fn outline_of_best(search: Search) -> (F64, F64, F64, F64, Int)? {
+  best = try search.best()
+  span = best.region.spans[0]
+  (best.values[0], span.low, span.high, best.average, best.results)
+}
+
+fn trials_by_box(search: Search) -> List<Int> { search.boxes().map(box => box.total.trials) }
+
+test "a batch goes on into planned boxes, where its trials are held" {
+  search = with_seven_out()
+  expect trials_by_box(search) == [1] and search.held() == Held { trials: 6, results: 0 }
+}
+
+test "with the option off, which it is unless I say, the whole batch goes to the middle" {
+  var search = Search.new([unit], Options { noise: 0.0, steepness: 1.0 })
+  expect suggest_values(edit search, 7) == List.filled(7, 0.5)
+  expect trials_by_box(search) == [7] and search.held() == nothing
+}
+
+test "held results don't count until one report splits every box that has them" {
+  var search = with_seven_out()
+  report_all(edit search, [7, 6, 5, 4, 3, 2])
+  expect search.boxes().size == 1 and search.best() is none
+  expect search.held() == Held { trials: 6, results: 6 }
+
+  report_all(edit search, [1])
+  centers = search.boxes().map(box => box.region.center()[0])
+  expect centers[..9] == [0.5, 0.25, 0.75, 0.125, 0.375, 0.0625, 0.1875, 0.3125, 0.4375]
+  expect centers[9..] == [0.625, 0.875, 0.5625, 0.6875, 0.8125, 0.9375]
+  expect search.boxes()[0].total.trials == 7 and search.boxes()[0].total.results == 7
+  expect search.held() == nothing and outline_of_best(search) == (0.375, 0.25, 0.5, 1.0, 1)
+}
+
+fn with_one_canceled() -> Search {
+  var search = with_seven_out()
+  search.cancel(2)
+  report_all(edit search, [1, 3, 4, 5, 6, 7])
+  search
+}
+
+fn expect_the_gap_is_filled(take search: Search) {
+  expect search.boxes().size == 9 and search.held() == Held { trials: 2, results: 2 }
+  expect outline_of_best(search) is some((center, low, high, average, results))
+    and (center, low, high, results) == (0.5, 0.0, 1.0, 4)
+    and average.is_near(0.6875, 1e-12)
+  expect search.suggest() == Suggestion { id: 8, values: [0.25] }
+
+  search.report(8, reward_at(0.25))
+  expect search.boxes().size == 15 and search.held() == nothing
+  expect outline_of_best(search) == (0.375, 0.25, 0.5, 1.0, 1)
+}
+
+test "results stay held below a canceled trial, until its box is measured again" {
+  expect_the_gap_is_filled(with_one_canceled())
+}
+
+fn with_two_held_results() -> Search {
+  var search = Search.new([unit], exact)
+  _ = suggest_values(edit search, 3)
+  search.report(2, 0.0)
+  search.report(3, 1.0)
+  search
+}
+
+fn expect_it_goes_to_the_upper_half(take search: Search) {
+  expect suggest_values(edit search, 4) == [0.625, 0.875, 0.5625, 0.8125]
+  expect search.boxes().size == 1 and search.held() == Held { trials: 6, results: 2 }
+  expect search.waiting().map(trial => (trial.id, trial.values[0]))
+    == [(1, 0.5), (4, 0.625), (5, 0.875), (6, 0.5625), (7, 0.8125)]
+}
+
+test "held results steer" { expect_it_goes_to_the_upper_half(with_two_held_results()) }
+
+test "a planned box takes as many trials as it will require results" {
+  options = Options { ..exact, noise: 0.5, min_results: 2 }
+  var search = Search.new([Range { low: 10.0, high: 50.0 }, unit], options)
+  expect List.filled_by(10, _ => search.suggest().values) == [
+    [30.0, 0.5],
+    [30.0, 0.5],
+    [20.0, 0.5],
+    [40.0, 0.5],
+    [20.0, 0.5],
+    [40.0, 0.5],
+    [20.0, 0.25],
+    [40.0, 0.25],
+    [20.0, 0.75],
+    [40.0, 0.75],
+  ]
+
+  expect trials_by_box(search) == [2] and search.held() == Held { trials: 8, results: 0 }
+}
+
+test "a box that can't be halved is never full" {
+  var search = Search.new([Range { low: 2.0, high: 2.0 }], exact)
+  expect suggest_values(edit search, 3) == [2.0, 2.0, 2.0]
+  expect trials_by_box(search) == [3] and search.held() == nothing
+}
+
+fn run_a_thousand(edit search: Search) -> List<F64> {
+  values = suggest_values(edit search, 1000)
+  for at, value in values { search.report(at + 1, 1.0 - (value - 0.3).abs()) }
+  values
+}
+
+test "one batch of a thousand closes in on the peak" {
+  var search = Search.new([unit], Options { ..exact, noise: 0.1 })
+  values = run_a_thousand(edit search)
+  times = List.filled_by(63, at => values.count(value => value == F64(at + 1) / 64.0))
+  expect times.sum() == 1000
+  for n in 1..64 {
+    expect match n.gcd(8) {
+      8 => times[n - 1] == 1
+      4 => times[n - 1] == 3
+      2 => times[n - 1] == 11
+      else => times[n - 1] is 24 | 25
+    }
+  }
+
+  expect search.boxes().size == 63 and search.held() == nothing
+  expect outline_of_best(search) is some((center, low, high, _, _))
+    and (center, low, high) == (0.296875, 0.28125, 0.3125)
+}
+
+test "with the option off, that batch only tries the middle" {
+  var search = Search.new([unit], Options { noise: 0.1, steepness: 1.0 })
+  expect run_a_thousand(edit search) == List.filled(1000, 0.5)
+  expect search.best() is some(best) and best.values == [0.5]
+}
+
+type Noise = Int where 0 <= it <= 3
+type MinResults = Int where 1 <= it <= 3
+
+// The rewards are few, so that there are many ties. The second range soon can't be halved.
+test "with one trial at a time, the option changes nothing" (
+  noise: Noise,
+  min_results: MinResults,
+  is_narrow: Bool,
+  seed: u32,
+) {
+  narrow = Range { low: 1.0, high: 1.0 + 3.0 * F64.epsilon() }
+  ranges: List<Range> = if is_narrow { [narrow] } else { [unit, narrow] }
+  options = Options { noise: F64(noise) / 10.0, steepness: 1.0, min_results }
+  var off = Search.new(ranges, options), rng = random.new(seed)
+  var on = Search.new(ranges, Options { ..options, look_ahead: true })
+  for _ in 0..80 {
+    trial = off.suggest()
+    expect on.suggest() == trial and on.held() == nothing
+    if rng.chance(0.2) {
+      off.cancel(trial.id)
+      on.cancel(trial.id)
+    } else {
+      reward = F64(rng.below(4)) / 10.0
+      off.report(trial.id, reward)
+      on.report(trial.id, reward)
+    }
+
+    expect on.boxes() == off.boxes() and on.best() == off.best()
+  }
+}
