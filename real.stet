@@ -54,3 +54,14 @@ fn RealBoxes.copy_tally(edit self, plan: Tree, at: Size) -> (Size, Size)? {
   @positions[planned_upper] = upper
   (lower, upper)
 }
+
+// Numbers each box of the plan. A real one has its position, and the planned ones follow in order.
+internal fn RealBoxes.numbers(self) -> List<Size> {
+  var numbers = List<Size>(), next = @tree.nodes.size
+  for position in @positions {
+    numbers.push(position else next)
+    if position is none { next += 1 }
+  }
+
+  numbers
+}

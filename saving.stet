@@ -1,7 +1,7 @@
 // Saving a search, so that it can go on after a restart.
 //
-// Only the results and the waiting trials are saved. Reading grows the tree again by the usual
-// rules, so no file can give it a gap, a wrong count or an early split.
+// Only the results, the waiting trials and which boxes are planned are saved. Reading grows the
+// tree again by the usual rules, so no file can give it a gap, a wrong count or an early split.
 
 part of zoom
 
@@ -15,7 +15,18 @@ pub data Saved {
   // The boxes that have been split come first, in the order of their splits, so that each box gets
   // its old position.
   measured: List<Measured>,
+  // A held trial is listed here too, with the number of its planned box.
   waiting: List<Waiting>,
+  // This is none unless something is held.
+  held: SavedPlan? = none,
+}
+
+// The planned boxes. Their numbers go on from the real boxes' positions.
+pub data SavedPlan {
+  first_box: Size,
+  // The box, real or planned, that each pair of them are the halves of.
+  halved: List<Size>,
+  measured: List<Measured>,
 }
 
 // A box's own results.
@@ -32,8 +43,8 @@ pub Search is StandIn {
     claim result.suggested == @suggested
     claim has_these_waiting(self, result.waiting)
 
-    proof tree.the_root_has_the_most_trials(@tree)
-    nodes = @tree.nodes
+    proof tree.the_root_has_the_most_trials(@real_tree())
+    nodes = @boxes()
     var measured = List<Measured>()
     for box, node in nodes {
       average = node.own.average else continue
@@ -41,8 +52,14 @@ pub Search is StandIn {
     }
 
     measured.sort_by_int(each => nodes[each.box].children?.0 else nodes.size)
-    waiting = @waiting.map((id, box) => Waiting { id, box })
-    Saved { ranges: @ranges, options: @options(), suggested: @suggested, measured, waiting }
+    var waiting = @waiting.map((id, box) => Waiting { id, box }), held: SavedPlan? = none
+    if @real is some(real) {
+      numbers = real.numbers()
+      waiting = @waiting.map((id, box) => Waiting { id, box: numbers[box] })
+      if @held().trials > 0 { held = @saved_plan(real, numbers) }
+    }
+
+    Saved { ranges: @ranges, options: @options(), suggested: @suggested, measured, waiting, held }
   }
 
   rejection = "isn't a state that a search can be in"
@@ -50,12 +67,14 @@ pub Search is StandIn {
   fn from_stand_in(take saved: Saved) -> Search? {
     claim if result is some(search) { search.suggested == (old saved).suggested }
     claim if result is some(search) { has_these_waiting(search, (old saved).waiting) }
+    claim if (old saved).held is not none and not (old saved).options.look_ahead { result is none }
 
     fresh = Search.new(saved.ranges, saved.options) catch _ { return none }
     var boxes = fresh.tree, real = fresh.real
     if not regrow(edit boxes, edit real, saved.measured, saved.suggested) { return none }
     if not saved.measured.all(each => saved.is_in_place(each.box, boxes)) { return none }
-    if not saved.waiting.all(each => saved.is_in_place(each.box, boxes)) { return none }
+    if saved.held is some(plan) and not saved.replan(plan, edit boxes, edit real) { return none }
+    if not saved.waiting.all(each => saved.has_box(each.box, boxes)) { return none }
 
     estimates = Estimates.new(boxes, age_after(saved.suggested))
     var search = Search {
@@ -72,6 +91,38 @@ pub Search is StandIn {
 
     search
   }
+}
+
+fn Search.saved_plan(self, real: RealBoxes, numbers: [Size]) -> SavedPlan {
+  proved require real.positions.size == numbers.size == @tree.nodes.size
+    and real.tree.nodes.size > 0
+
+  proof tree.the_root_has_the_most_trials(@tree)
+  var halved = List<Size>(), measured = List<Measured>()
+  for at, node in @tree.nodes {
+    if real.positions[at] is not none { continue }
+    if node.parent is some(parent) and @tree.nodes[parent].children?.0 == at {
+      halved.push(numbers[parent])
+    }
+
+    average = node.own.average else continue
+    measured.push(Measured { box: numbers[at], results: node.own.results, average })
+  }
+
+  SavedPlan { first_box: real.tree.nodes.size, halved, measured }
+}
+
+// Adds the planned boxes and their results to the real ones, which have been grown again.
+fn Saved.replan(self, plan: SavedPlan, edit boxes: Tree, edit real: RealBoxes?) -> Bool {
+  if not boxes.options.look_ahead or boxes.nodes.size != plan.first_box { return false }
+  for box in plan.halved {
+    if box >= boxes.nodes.size or not boxes.nodes[box].is_leaf() { return false }
+    if not (@has_box(box, boxes) and boxes.plan_halves(box)) { return false }
+    catch_up(edit real, boxes, box)
+  }
+
+  plan.measured.all(each => plan.has_box(each.box))
+    and regrow(edit boxes, edit real, plan.measured, @suggested)
 }
 
 // Gives each box its results, which splits those that were split before.
@@ -94,6 +145,14 @@ fn regrow(edit boxes: Tree, edit real: RealBoxes?, measured: [Measured], suggest
 
   true
 }
+
+// Whether a number names a planned box, or a real one that's where it was.
+fn Saved.has_box(self, box: Size, regrown: Tree) -> Bool {
+  if @held is some(plan) and box >= plan.first_box { return plan.has_box(box) }
+  @is_in_place(box, regrown)
+}
+
+fn SavedPlan.has_box(self, box: Size) -> Bool { 0 <= box - @first_box < 2 * @halved.size }
 
 // Whether a position in the regrown tree is a half of the same box as when it was saved. If a box
 // no longer has the results to be split, later boxes shift, and would get another region's trials.
@@ -122,7 +181,8 @@ fn Search.restore_waiting(edit self, waiting: Waiting) -> Bool {
   true
 }
 
-// Each trial was once suggested. This also keeps the totals from overflowing.
+// Each trial was once suggested, which also keeps the totals from overflowing. With `look_ahead`,
+// none was suggested from a full box.
 fn has_room(boxes: Tree, box: Size, more_trials: Size, suggested: Size) -> Bool {
   proved require box < boxes.nodes.size
 

@@ -88,6 +88,15 @@ internal fn Tree.set_own(edit self, at: Size, own: Tally) {
   if @nodes[at].is_leaf() and @nodes[at].is_due(@options) { split(edit @nodes, at, @options) }
 }
 
+// Halves a leaf of a plan, as if it had been full and then had trials canceled. Returns false if
+// it's too narrow.
+internal fn Tree.plan_halves(edit self, at: Size) -> Bool {
+  proved require @options.look_ahead and at < @nodes.size and @nodes[at].is_leaf()
+
+  split(edit @nodes, at, @options)
+  not @nodes[at].is_leaf()
+}
+
 // Whether a box may have this many trials of its own.
 internal fn Tree.can_take(self, at: Size, trials: Int) -> Bool {
   proved require at < @nodes.size

@@ -71,6 +71,7 @@ fn exact_trials(trials: [Suggestion]) -> List<(Int, List<u64>)> {
 fn expect_same(restored: Search, search: Search) {
   expect exact_trials(restored.waiting()) == exact_trials(search.waiting())
   expect restored.ranges == search.ranges and restored.options() == search.options()
+  expect restored.held() == search.held()
   expect restored.boxes().size == search.boxes().size
   for at, box in search.boxes() {
     other = restored.boxes()[at]
@@ -88,7 +89,14 @@ test "a search of any numbers is read back exactly" (
   rewards: List<Finite?>,
 ) {
   ranges = ends.map(((a, b)) => Range { low: min(a, b), high: max(a, b) })
-  options = Options { noise: noise else 0.0, steepness, min_results: min_results else 1 }
+  look_ahead = each(false, true)
+  options = Options {
+    noise: noise else 0.0,
+    steepness,
+    min_results: min_results else 1,
+    look_ahead,
+  }
+
   var search = Search.new(ranges, options), out = List<Suggestion>()
   for outcome in rewards {
     trial = search.suggest()

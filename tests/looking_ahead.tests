@@ -1,5 +1,7 @@
 // Batches of trials, with and without `look_ahead`.
 
+import bytes
+import json
 import random
 import zoom { Held, Options, Range, Search, Suggestion }
 
@@ -102,6 +104,59 @@ fn expect_it_goes_to_the_upper_half(take search: Search) {
 }
 
 test "held results steer" { expect_it_goes_to_the_upper_half(with_two_held_results()) }
+
+fn read_back(search: Search) -> Search {
+  restored = if each(true, false) {
+    json.decode<Search>(json.encode(search))
+  } else {
+    bytes.try_decode<Search>(bytes.encode(search)) else panic("the bytes should be read")
+  }
+
+  expect restored.options() == search.options() and restored.boxes() == search.boxes()
+  expect restored.waiting() == search.waiting() and restored.held() == search.held()
+  restored
+}
+
+test "what's held is saved, and goes on as it would have" {
+  expect_the_gap_is_filled(read_back(with_one_canceled()))
+  expect_it_goes_to_the_upper_half(read_back(with_two_held_results()))
+}
+
+fn read_edited(search: Search, right: Str, wrong: Str) -> Search? {
+  text = json.encode(search)
+  expect text.contains(right)
+  json.try_decode<Search>(text.replace(right, wrong))
+}
+
+test "the option can only be edited to off if nothing is held" {
+  (on, off) = (`"look_ahead":true`, `"look_ahead":false`)
+  for search in [with_one_canceled(), with_two_held_results(), with_seven_out()] {
+    expect read_edited(search, on, off) is none
+  }
+
+  var search = with_seven_out()
+  for id in 2..=7 { search.cancel(id) }
+  expect read_edited(search, on, off)?.waiting() == search.waiting()
+}
+
+test "the option can only be edited to on if no box has more trials than it requires" {
+  (on, off) = (`"look_ahead":true`, `"look_ahead":false`)
+  var search = Search.new([unit], Options { ..exact, look_ahead: false })
+  _ = search.suggest()
+  expect read_edited(search, off, on) is not none
+
+  _ = search.suggest()
+  for id in 1..=each(0, 1, 2) { search.report(id, 0.0) }
+  expect read_edited(search, off, on) is none
+}
+
+test "a trial can't be held in a box that the ranges don't have" {
+  search = if each(true, false) { with_seven_out() } else { with_one_canceled() }
+
+  // The first has no halves, and the second has halves but no quarters.
+  expect read_edited(search, `"high":1`, each(`"high":0`, `"high":1e-323`)) is none
+  expect read_edited(search, `"high":1`, `"high":2`)?.held() == search.held()
+}
 
 test "a planned box takes as many trials as it will require results" {
   options = Options { ..exact, noise: 0.5, min_results: 2 }

@@ -2,7 +2,7 @@ import bytes
 import codec
 import json
 import random
-import zoom { Options, OutOfIds, Range, Search, Suggestion }
+import zoom { Held, Options, OutOfIds, Range, Search, Suggestion }
 
 // The root and its upper half have been split, and trial 2 is still out in the lower half.
 const saved = `{"ranges":[{"low":0,"high":8}],`
@@ -97,9 +97,65 @@ test "a search that the first version saved is read as it was" {
   expect search.suggest() == Suggestion { id: 10, values: [6.0, 3.0, -0.5] }
 }
 
-test "a search that's saved and read at every step goes on just as one that isn't" (seed: u32) {
+// The root has been split, and its halves are full. Boxes 3 to 10 are planned, and two of them hold
+// a trial. Don't write these again from newer code either.
+const held_json = `{"ranges":[{"low":0,"high":8}],`
+  + `"options":{"noise":0,"steepness":1,"min_results":1,"look_ahead":true},"suggested":5,`
+  + `"measured":[{"box":0,"results":1,"average":0.25}],`
+  + `"waiting":[{"id":5,"box":5},{"id":2,"box":1},{"id":3,"box":2}],`
+  + `"held":{"first_box":3,"halved":[1,2,3,5],"measured":[{"box":3,"results":1,"average":0.5}]}}`
+
+const held_bytes =
+  "86c60d611a14688d830fa072e805a103f40eba2676a50001e2000000000000d03fa102d0252084e2"
+    + "0000000000000000e2000000000000204084e9749586acacc2d001e2000000000000000001e2000000000000f0"
+    + "3f83611a0c787eeda103f40eba2676a50301e2000000000000e03f034401020305a302f40ed85d050501020203"
+
+test "a search that was saved with something held is read as it was" {
+  encoded = codec.from_hex(held_bytes) else panic("the sample should be hex")
+  var search = if each(true, false) {
+    json.decode<Search>(held_json)
+  } else {
+    bytes.try_decode<Search>(encoded) else panic("the bytes should be read")
+  }
+
+  expect json.encode(search) == held_json and bytes.encode(search) == encoded
+  expect search.boxes().size == 3 and search.held() == Held { trials: 2, results: 1 }
+  expect search.waiting().map(trial => trial.values[0]) == [2.0, 6.0, 5.0]
+
+  search.report(2, 0.0)
+  expect search.best() is some(best) and best.values == [1.0] and best.average == 0.5
+}
+
+test "a file with invalid planned boxes or held trials is refused" {
+  roomy = held_json.replace(`"suggested":5`, `"suggested":9`)
+  expect json.try_decode<Search>(roomy) is not none
+  (right, wrong) = each(
+    (`"suggested":9`, `"suggested":4`),
+    (`"min_results":1`, `"min_results":2`),  // Then the root wouldn't have been split.
+    (`"first_box":3`, `"first_box":1`),
+    (`"held"`, `"unknown"`),
+    (`[1,2,3,5]`, `[0,2,3,5]`),
+    (`[1,2,3,5]`, `[1,1,3,5]`),
+    (`[1,2,3,5]`, `[1,5,3,2]`),
+    (`[1,2,3,5]`, `[1]`),
+    (`"box":3,"results":1`, `"box":1,"results":1`),
+    (`"box":3,"results":1`, `"box":11,"results":1`),
+    (`"box":3,"results":1`, `"box":3,"results":0`),
+    (`"box":3,"results":1`, `"box":3,"results":2`),  // It's full after one.
+    (`"average":0.5`, `"average":"NaN"`),
+    (`"id":5,"box":5`, `"id":5,"box":3`),
+    (`"id":5,"box":5`, `"id":5,"box":11`),
+  )
+  expect roomy.contains(right)
+  expect json.try_decode<Search>(roomy.replace(right, wrong)) is none
+}
+
+test "a search that's saved and read at every step goes on just as one that isn't" (
+  seed: u32,
+  look_ahead: Bool,
+) {
   ranges = [Range { low: 0.1, high: 0.7 }, Range { low: -1e9, high: 3.0 }]
-  var kept = Search.new(ranges, Options { noise: 0.3, steepness: 1.0 })
+  var kept = Search.new(ranges, Options { noise: 0.3, steepness: 1.0, look_ahead })
   var restarted = copy kept, rng = random.new(seed), out = List<Int>()
   for step in 0..60 {
     restarted = if step % 2 == 0 {
@@ -110,7 +166,7 @@ test "a search that's saved and read at every step goes on just as one that isn'
 
     expect restarted.boxes().map(box => box.total.average)
       == kept.boxes().map(box => box.total.average)
-    expect restarted.best()?.values == kept.best()?.values
+    expect restarted.best()?.values == kept.best()?.values and restarted.held() == kept.held()
     suggestion = kept.suggest()
     expect restarted.suggest() == suggestion
     out.push(suggestion.id)
@@ -159,8 +215,9 @@ test "a search is refused if a box that was split has too few results, and other
 }
 
 // A search with late rewards, so that its boxes have uneven counts and some trials are still out.
-fn search_in_progress(seed: u32) -> Search {
-  var search = Search.new([Range { low: 0.0, high: 8.0 }], Options { noise: 0.1, steepness: 1.0 })
+fn search_in_progress(seed: u32, look_ahead: Bool = false) -> Search {
+  options = Options { noise: 0.1, steepness: 1.0, look_ahead }
+  var search = Search.new([Range { low: 0.0, high: 8.0 }], options)
   var rng = random.new(seed), out = List<Int>()
   for _ in 0..rng.below(60) {
     out.push(search.suggest().id)
@@ -188,7 +245,7 @@ test "a changed file is refused, or has every trial where it was" (
   seed: u32,
   changes: List<Change>,
 ) {
-  search = search_in_progress(seed)
+  search = search_in_progress(seed, each(false, true))
   for change in changes {
     var file = search.stand_in()
     match change {
@@ -202,6 +259,7 @@ test "a changed file is refused, or has every trial where it was" (
 
     if Search.from_stand_in(file) is some(read_back) {
       expect places_of_trials(read_back) == places_of_trials(search)
+      expect read_back.waiting() == search.waiting() and read_back.held() == search.held()
     }
   }
 }
