@@ -30,6 +30,27 @@ test "extreme ranges, options and rewards leave it working" {
   }
 }
 
+test "extreme ranges, options and rewards lose no trial of a batch that looks ahead" {
+  (low, high) =
+    each((-most, most), (-least, 3.0 * least), (1.0, 1.0 + 4.0 * F64.epsilon()), (most, most))
+  noise = each(0.0, least, 1.0, most)
+  options = Options { noise, steepness: each(least, 1.0, most), look_ahead: true }
+  var search = Search.new([Range { low, high }], options), rng = random.new(1)
+  rewards = [most, -most, least, 0.0, 1.0]
+  for _ in 0..4 {
+    var batch = List.filled_by(50, _ => search.suggest())
+    rng.shuffle(edit batch)
+    for trial in batch {
+      expect low <= trial.values[0] <= high
+      search.report(trial.id, rewards[rng.below(rewards.size)])
+    }
+  }
+
+  expect search.boxes()[0].total.results == 200 and search.held().trials == 0
+  expect search.boxes().all(box => box.own.trials <= box.required_results or box.is_leaf())
+  expect json.decode<Search>(json.encode(search)).suggest() == search.suggest()
+}
+
 test "it keeps suggesting once the best box is too narrow to split" {
   var search = Search.new([Range { low: 0.0, high: 1.0 }], Options { noise: 0.0, steepness: 1.0 })
   for _ in 0..5000 {

@@ -48,6 +48,12 @@ test "it finds a peak in two settings, and spends its trials near it" {
   expect mean(earned[2000..]) > -0.06
 }
 
+test "three large batches find the peak if it looks ahead" {
+  var search = Search.new([unit], Options { noise: 0.1, steepness: 1.0, look_ahead: true })
+  _ = run(edit search, 3, 1000, each(0..5), values => 1.0 - (values[0] - 0.3).abs())
+  expect best_values(search)[0].is_near(0.3, 0.02)
+}
+
 // A broad hill of 0.7 at 0.25, and a narrow peak of 1 at 0.83.
 fn decoy(values: [F64]) -> F64 {
   max(0.7 - (values[0] - 0.25).abs(), 1.0 - 12.0 * (values[0] - 0.83).abs())

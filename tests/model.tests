@@ -4,7 +4,7 @@
 import bytes
 import json
 import random
-import zoom { Options, Range, Region, Search, Suggestion }
+import zoom { Held, Options, Range, Region, Search, Suggestion }
 
 // The model names a box by the halves that lead to it, as in "01" for the lower half's upper half.
 data Trial { id: Int, values: List<F64>, box: Text, reward: F64? = none }
@@ -55,17 +55,32 @@ fn Model.own_rewards(self, box: Str) -> List<F64> {
   @trials.filter(trial => trial.box == box).filter_map(trial => trial.reward)
 }
 
-fn Model.is_split(self, box: Str) -> Bool {
-  results = @own_rewards(box).size
+fn Model.own_trials(self, box: Str) -> Int { @trials.count(trial => trial.box == box) }
+
+// Whether a box can be halved, and requires no more results than this.
+fn Model.is_enough(self, box: Str, results: Int) -> Bool {
   results >= @options.min_results
     and @sides(box).any(side => side.can_be_halved())
     and 2.0 * @options.noise / F64(results).sqrt() <= @size_allowance(box)
+}
+
+// This is only asked of a real box.
+fn Model.is_split(self, box: Str) -> Bool { @is_enough(box, @own_rewards(box).size) }
+
+fn Model.is_passed_through(self, box: Str) -> Bool {
+  if @options.look_ahead { @is_enough(box, @own_trials(box)) } else { @is_split(box) }
 }
 
 fn Model.boxes(self, top: Str = "") -> List<Text> {
   var boxes: List<Text> = [top]
   if @is_split(top) { boxes += @boxes("{top}0") + @boxes("{top}1") }
   boxes
+}
+
+// The boxes and the best region are those of a model that has only these trials.
+fn Model.without_held(self) -> Model {
+  real = @boxes()
+  Model { ..self, trials: @trials.filter(trial => real.has(trial.box)) }
 }
 
 fn Model.trials_in(self, box: Str) -> Int { @trials.count(trial => trial.box.starts_with(box)) }
@@ -76,13 +91,14 @@ fn Model.rewards_in(self, box: Str) -> List<F64> {
 
 fn Model.average(self, box: Str) -> F64 {
   rewards = @rewards_in(box)
-  if rewards.is_empty() { @average(box[..box.size - 1]) } else { rewards.sum() / F64(rewards.size) }
+  if not rewards.is_empty() { return rewards.sum() / F64(rewards.size) }
+  if box == "" { 0.0 } else { @average(box[..box.size - 1]) }
 }
 
 fn Model.optimistic(self, box: Str) -> F64 {
   if @trials_in(box) == 0 { return F64.infinity() }
   score = @average(box) + @size_allowance(box) + @uncertainty(@trials_in(box))
-  if not @is_split(box) { return score }
+  if not @is_passed_through(box) { return score }
 
   min(score, max(@optimistic("{box}0"), @optimistic("{box}1")))
 }
@@ -98,9 +114,14 @@ fn Model.interval(self, box: Str) -> (F64, F64) {
   (average - @uncertainty(rewards.size), average + @uncertainty(rewards.size))
 }
 
-fn Model.leaf_at(self, center: [F64]) -> Text {
-  @boxes().first_where(box => not @is_split(box) and @center(box) == center)
-    else panic("no leaf has the center {center}")
+// The boxes that a suggestion could stop at.
+fn Model.open_boxes(self, top: Str = "") -> List<Text> {
+  if @is_passed_through(top) { @open_boxes("{top}0") + @open_boxes("{top}1") } else { [top] }
+}
+
+fn Model.open_box_at(self, center: [F64]) -> Text {
+  @open_boxes().first_where(box => @center(box) == center)
+    else panic("no box that takes trials has the center {center}")
 }
 
 // This goes by the ends, since a narrow box can have the same center as its parent.
@@ -118,7 +139,7 @@ type Step = suggest | report(u8, i8) | cancel(u8) | suggest_and_report(i8) | res
 fn suggest(edit search: Search, edit model: Model) {
   suggestion = search.suggest()
   model.suggested += 1
-  box = model.leaf_at(suggestion.values)
+  box = model.open_box_at(suggestion.values)
   expect suggestion.id == model.suggested
   for depth in 0..box.size {
     halves = ["{box[..depth]}0", "{box[..depth]}1"]
@@ -171,7 +192,7 @@ fn expect_same_boxes(search: Search, model: Model) {
     box = boxes[at]
     expect node.region.center() == model.center(box)
     expect node.is_leaf() != model.is_split(box)
-    expect node.own.trials == model.trials.count(trial => trial.box == box)
+    expect node.own.trials == model.own_trials(box)
     expect node.total.trials == model.trials_in(box)
     expect node.total.results == model.rewards_in(box).size
     if node.total.average is some(average) { expect average.is_near(model.average(box), rounding) }
@@ -229,10 +250,15 @@ fn compare(settings: [Setting], options: Options, steps: [Step]) {
   for step in steps {
     take_step(edit search, edit model, step)
     expect_same_waiting(search, model)
-    expect_same_best(search, model)
+    listed = model.without_held()
+    expect_same_best(search, listed)
+    expect search.held() == Held {
+      trials: model.trials.size - listed.trials.size,
+      results: model.rewards_in("").size - listed.rewards_in("").size,
+    }
   }
 
-  expect_same_boxes(search, model)
+  expect_same_boxes(search, model.without_held())
 }
 
 type Settings = List<Setting> where 1 <= it.size <= 3
@@ -245,7 +271,8 @@ test "the search agrees with the model" (
   min_results: MinResults,
   steps: List<Step>,
 ) {
-  compare(settings, Options { noise: F64(noise), steepness: 13.0, min_results }, steps)
+  look_ahead = each(false, true)
+  compare(settings, Options { noise: F64(noise), steepness: 13.0, min_results, look_ahead }, steps)
 }
 
 // Generated lists of steps are too short for a box to need many results.
@@ -270,5 +297,21 @@ test "the search agrees with the model over a long run" {
     else => Step.report(u8(rng.below(256)), i8(rng.between(-50, 50)))
   })
 
-  compare(settings, Options { noise, steepness: 13.0 }, steps)
+  compare(settings, Options { noise, steepness: 13.0, look_ahead: each(false, true) }, steps)
+}
+
+// A large batch leaves planned boxes many levels deep, most of which have to borrow an average.
+test "the search agrees with the model over a few large batches" {
+  var rng = random.new(each(0..2)), steps = List<Step>()
+  for _ in 0..3 {
+    steps += List.filled(30, Step.suggest)
+    steps += List.filled_by(24, _ => match rng.below(8) {
+      0 => Step.cancel(u8(rng.below(256)))
+      1 => Step.restart(if rng.chance(0.5) { :as_json } else { :as_bytes })
+      else => Step.report(u8(rng.below(256)), i8(rng.between(-50, 50)))
+    })
+  }
+
+  settings: List<Setting> = if each(true, false) { [:wide] } else { [:narrow(5), :wide] }
+  compare(settings, Options { noise: each(0.0, 1.0), steepness: 13.0, look_ahead: true }, steps)
 }
