@@ -57,7 +57,10 @@ fn check_saving() {
   for trial in batch[trials / 2..] { report(edit search, trial) }
   from_json = json.decode<Search>(json.encode(search))
   var restored = bytes.try_decode<Search>(bytes.encode(from_json)) else panic("it wasn't read")
-  if restored.held() != Held { trials: trials - 1, results: trials / 2 } { panic("it holds others") }
+  if restored.held() != Held { trials: trials - 1, results: trials / 2 } {
+    panic("it holds others")
+  }
+
   if restored.waiting() != batch[..trials / 2] { panic("other trials are waiting") }
 
   for trial in batch[..trials / 2] {
