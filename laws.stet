@@ -54,3 +54,40 @@ pub proof fn no_box_is_split_late(search: Search) {
     }
   }
 }
+
+// So a trial that isn't held counts in exactly one of the boxes, whose center is the one it tried.
+pub proof fn each_real_box_is_listed_once(search: Search) {
+  spec boxes = search.boxes()
+  claim every at, node in search.tree.nodes {
+    if position_of(search, at) is some(position) {
+      boxes.get(position) is some(box)
+        and identical(box.region, node.region)
+        and identical(box.own, node.own)
+        and box.required_results == node.required_results
+    }
+  }
+
+  claim every position in 0..boxes.size {
+    any at in 0..search.tree.nodes.size { position_of(search, at) == position }
+  }
+
+  claim every first in 0..search.tree.nodes.size {
+    every second in 0..first {
+      position_of(search, first) is none
+        or position_of(search, first) != position_of(search, second)
+    }
+  }
+}
+
+// The first claim takes in the planned boxes.
+pub proof fn looking_ahead_overfills_no_box(search: Search) {
+  require search.options().look_ahead
+
+  claim every box in search.tree.nodes {
+    if box.region.can_be_halved() { box.own.trials <= box.required_results }
+  }
+
+  claim every box in search.boxes() {
+    if box.region.can_be_halved() { box.own.trials <= box.required_results }
+  }
+}

@@ -107,6 +107,15 @@ internal fn Region.halves(self) -> (Region, Region)? {
 // Whether some side has a number halfway between its ends.
 pub fn Region.can_be_halved(self) -> Bool { @spans.any(span => span.halfway() is not none) }
 
+internal spec fn Region.has_halves(self, lower: Region, upper: Region) -> Bool {
+  opaque
+
+  @is_halved_at_most(1 << 48)
+    and @halves() is some((first, second))
+    and identical(first, lower)
+    and identical(second, upper)
+}
+
 internal spec fn Region.is_halved_at_most(self, times: Int) -> Bool {
   every span in @spans { span.halvings <= times }
 }

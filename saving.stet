@@ -43,6 +43,7 @@ pub Search is StandIn {
     claim result.suggested == @suggested
     claim has_these_waiting(self, result.waiting)
 
+    is_holding = @held().trials > 0
     proof tree.the_root_has_the_most_trials(@real_tree())
     nodes = @boxes()
     var measured = List<Measured>()
@@ -55,8 +56,10 @@ pub Search is StandIn {
     var waiting = @waiting.map((id, box) => Waiting { id, box }), held: SavedPlan? = none
     if @real is some(real) {
       numbers = real.numbers()
-      waiting = @waiting.map((id, box) => Waiting { id, box: numbers[box] })
-      if @held().trials > 0 { held = @saved_plan(real, numbers) }
+      prove numbers.size == @tree.nodes.size
+      prove every each in waiting { each.box < numbers.size }
+      waiting = waiting.map(each => Waiting { ..each, box: numbers[each.box] })
+      if is_holding { held = @saved_plan(real, numbers) }
     }
 
     Saved { ranges: @ranges, options: @options(), suggested: @suggested, measured, waiting, held }
@@ -114,10 +117,25 @@ fn Search.saved_plan(self, real: RealBoxes, numbers: [Size]) -> SavedPlan {
 
 // Adds the planned boxes and their results to the real ones, which have been grown again.
 fn Saved.replan(self, plan: SavedPlan, edit boxes: Tree, edit real: RealBoxes?) -> Bool {
+  proved require has_only_results(boxes, @suggested) and keeps_up(real, boxes)
+  claim if result {
+    has_only_results(boxes, @suggested)
+      and keeps_up(real, boxes)
+      and (old boxes).options.look_ahead
+      and identical(boxes.nodes[0].region, (old boxes).nodes[0].region)
+  }
+
   if not boxes.options.look_ahead or boxes.nodes.size != plan.first_box { return false }
   for box in plan.halved {
+    invariant has_only_results(boxes, @suggested)
+      and keeps_up(real, boxes)
+      and boxes.options.look_ahead
+      and identical(boxes.nodes[0].region, (old boxes).nodes[0].region)
+
+    spec before = boxes
     if box >= boxes.nodes.size or not boxes.nodes[box].is_leaf() { return false }
     if not (@has_box(box, boxes) and boxes.plan_halves(box)) { return false }
+    proof falls_behind(real, before, boxes, box)
     catch_up(edit real, boxes, box)
   }
 
@@ -127,19 +145,25 @@ fn Saved.replan(self, plan: SavedPlan, edit boxes: Tree, edit real: RealBoxes?) 
 
 // Gives each box its results, which splits those that were split before.
 fn regrow(edit boxes: Tree, edit real: RealBoxes?, measured: [Measured], suggested: Size) -> Bool {
-  proved require has_only_results(boxes, suggested)
+  proved require has_only_results(boxes, suggested) and keeps_up(real, boxes)
   claim has_only_results(boxes, suggested)
+    and keeps_up(real, boxes)
+    and identical(boxes.options, (old boxes).options)
     and identical(boxes.nodes[0].region, (old boxes).nodes[0].region)
 
   for each in measured {
     invariant has_only_results(boxes, suggested)
+      and keeps_up(real, boxes)
+      and identical(boxes.options, (old boxes).options)
       and identical(boxes.nodes[0].region, (old boxes).nodes[0].region)
 
     Measured { box, results, average } = each
     if box >= boxes.nodes.size or boxes.nodes[box].own.trials > 0 { return false }
     if results == 0 or not average.is_finite() { return false }
     if not has_room(boxes, box, results, suggested) { return false }
+    spec before = boxes
     boxes.set_own(box, Tally.of_results(results, average))
+    proof falls_behind(real, before, boxes, box)
     catch_up(edit real, boxes, box)
   }
 
@@ -176,6 +200,7 @@ fn Search.restore_waiting(edit self, waiting: Waiting) -> Bool {
   proof tree.the_root_has_the_most_trials(@tree)
 
   @estimates.set_own(edit @tree, box, @tree.nodes[box].own.with_trial())
+  proof falls_behind(@real, old @tree, @tree, box)
   catch_up(edit @real, @tree, box)
   @waiting[id] = box
   true

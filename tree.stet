@@ -42,7 +42,7 @@ fn Node.new(take region: Region, parent: Size?, options: Options) -> Node {
 // The root is the first node, and children come after their parent.
 internal type Tree { pub readonly options: Options, pub readonly nodes: List<Node> }
   claim are_linked(@nodes)
-  // So a box that has been split has an average, which its children can borrow.
+  // So a box with no trials is never due to be halved.
   claim @options.min_results >= 1
   // So an allowance for uncertainty is never negative or NaN.
   claim 0.0 <= @options.noise < F64.infinity()
@@ -52,6 +52,12 @@ internal type Tree { pub readonly options: Options, pub readonly nodes: List<Nod
   claim every node in @nodes {
     if node.children is some((lower, upper)) {
       node.region.is_cut_into(@nodes[lower].region, @nodes[upper].region)
+    }
+  }
+  // So a region has the same halves in every tree.
+  claim every node in @nodes {
+    if node.children is some((lower, upper)) {
+      node.region.has_halves(@nodes[lower].region, @nodes[upper].region)
     }
   }
   claim every node in @nodes {
@@ -92,6 +98,7 @@ internal fn Tree.set_own(edit self, at: Size, own: Tally) {
 // it's too narrow.
 internal fn Tree.plan_halves(edit self, at: Size) -> Bool {
   proved require @options.look_ahead and at < @nodes.size and @nodes[at].is_leaf()
+  claim @has_set_own(old self, at, (old @nodes)[at].own)
 
   split(edit @nodes, at, @options)
   not @nodes[at].is_leaf()
@@ -108,6 +115,8 @@ internal fn Tree.can_take(self, at: Size, trials: Int) -> Bool {
 // Whether this is the tree from before, with one box's own tally replaced and no other.
 internal spec fn Tree.has_set_own(self, before: Tree, changed: Size, own: Tally) -> Bool {
   changed < before.nodes.size <= @nodes.size
+    and identical(@options, before.options)
+    and @has_only_split(before, changed)
     and @nodes[0].total.trials
       == before.nodes[0].total.trials + own.trials - before.nodes[changed].own.trials
     and every at, node in @nodes {
@@ -115,6 +124,26 @@ internal spec fn Tree.has_set_own(self, before: Tree, changed: Size, own: Tally)
         node.own,
         if at == changed { own } else { before.nodes.get(at)?.own else Tally.empty() },
       )
+    }
+}
+
+// Every box is where it was, and the only new ones are this box's halves.
+internal spec fn Tree.has_only_split(self, before: Tree, changed: Size) -> Bool {
+  size = before.nodes.size
+  changed < size <= @nodes.size
+    and (every at, node in before.nodes {
+      identical(@nodes[at].region, node.region)
+        and (@nodes[at].children == node.children or (at == changed and node.is_leaf()))
+    })
+    and if @nodes[changed].children == before.nodes[changed].children {
+      @nodes.size == size
+    } else {
+      @nodes.size == size + 2
+        and @nodes[changed].children is some((lower, upper))
+        and lower == size
+        and upper == size + 1
+        and @nodes[lower].is_leaf()
+        and @nodes[upper].is_leaf()
     }
 }
 

@@ -11,7 +11,7 @@ must not panic
 part laws, saving
 
 import ./optimism { Estimates, is_most_promising }
-import ./real { RealBoxes }
+import ./real as real_boxes { RealBoxes }
 import ./region { is_in_ranges }
 import ./scoring { age_after }
 import ./tally
@@ -86,6 +86,7 @@ pub type Search {
   }
   claim @tree.nodes[0].total.trials <= @suggested <= last_id
   claim @estimates.are_current(@tree)
+  claim keeps_up(@real, @tree)
   claim every id, at in @waiting { 1 <= id <= @suggested and at < @tree.nodes.size }
   claim every at, node in @tree.nodes {
     node.own.waiting() == @waiting.values().count(each => each == at)
@@ -97,6 +98,14 @@ pub type Search {
   claim every pub method {
     every at, box in (old self).boxes() {
       @boxes().get(at) is some(now) and identical(now.region, box.region)
+    }
+  }
+  // A planned box keeps its region too, and one that's real is always the same one of `boxes`.
+  claim every pub method {
+    every at, box in (old @tree).nodes {
+      @tree.nodes.get(at) is some(now)
+        and identical(now.region, box.region)
+        and if position_of(old self, at) is some(position) { position_of(self, at) == position }
     }
   }
   // A trial never moves to another box, and an id that has been settled never waits again.
@@ -152,6 +161,17 @@ fn Search.real_tree(self) -> read Tree {
 
 // Counts the trials that `boxes` and `best` leave out until their boxes become real.
 pub fn Search.held(self) -> Held {
+  claim if @real is some(real) {
+    result.trials == real.held_inside(@tree, 0).trials
+      and result.results == real.held_inside(@tree, 0).results
+  } else {
+    result.trials == 0 and result.results == 0
+  }
+
+  claim 0 <= result.results <= result.trials
+  claim result.trials + @boxes()[0].total.trials == trials(self)
+
+  proof if @real is some(real) { real_boxes.the_rest_is_held(real, @tree, 0) }
   all = @tree.nodes[0].total
   listed = @boxes()[0].total
   Held { trials: all.trials - listed.trials, results: all.results - listed.results }
@@ -213,6 +233,7 @@ pub fn Search.suggest(edit self) -> Suggestion fails OutOfIds {
   proof tree.the_root_has_the_most_trials(@tree)
 
   @estimates.set_own(edit @tree, at, @tree.nodes[at].own.with_trial())
+  proof falls_behind(@real, old @tree, @tree, at)
   catch_up(edit @real, @tree, at)
   @waiting[id] = at
   @suggested = id
@@ -242,6 +263,7 @@ pub fn Search.report(edit self, id: Int, reward: F64) fails TrialError {
   proof tree.the_root_has_the_most_trials(@tree)
 
   @estimates.set_own(edit @tree, at, @tree.nodes[at].own.with_result(reward))
+  proof falls_behind(@real, old @tree, @tree, at)
   catch_up(edit @real, @tree, at)
   _ = @waiting.swap_remove(id)
 }
@@ -265,11 +287,21 @@ pub fn Search.cancel(edit self, id: Int) fails TrialError {
 
   at = @box_of_trial(id)
   @estimates.set_own(edit @tree, at, @tree.nodes[at].own.without_trial())
+  proof falls_behind(@real, old @tree, @tree, at)
   catch_up(edit @real, @tree, at)
   _ = @waiting.swap_remove(id)
 }
 
+// Passes a change to one box of the plan on to the real boxes, if they're kept apart from it.
 fn catch_up(edit real: RealBoxes?, plan: Tree, changed: Size) {
+  proved require changed < plan.nodes.size and lags_only_at(real, plan, changed)
+  claim keeps_up(real, plan)
+  claim if old real is some(before) {
+    real is some(after) and after.keeps_the_boxes_of(before)
+  } else {
+    real is none
+  }
+
   if edit real is some(boxes) { boxes.catch_up(plan, changed) }
 }
 
@@ -389,6 +421,34 @@ fn pessimistic_estimate(node: Node, options: Options, age: Int) -> F64? {
 fn Search.box_of_trial(self, id: Int) -> Size fails TrialError {
   if not 1 <= id <= @suggested { fail :unknown_trial(id) }
   @waiting.get(id) else fail :already_settled(id)
+}
+
+// The real boxes are only kept apart if the tree looks ahead, and then they follow it.
+spec fn keeps_up(real: RealBoxes?, plan: Tree) -> Bool {
+  boxes = real else return not plan.options.look_ahead
+  plan.options.look_ahead and boxes.positions.size == plan.nodes.size and boxes.follows(plan)
+}
+
+spec fn lags_only_at(real: RealBoxes?, plan: Tree, changed: Size) -> Bool {
+  boxes = real else return not plan.options.look_ahead
+  plan.options.look_ahead and boxes.lags_only_at(plan, changed)
+}
+
+proof fn falls_behind(real: RealBoxes?, before: Tree, after: Tree, changed: Size) {
+  require keeps_up(real, before) and changed < after.nodes.size
+  require after.has_set_own(before, changed, after.nodes[changed].own)
+  require after.nodes[changed].own.results >= before.nodes[changed].own.results
+  require before.nodes[0].total.trials <= last_id and after.nodes[0].total.trials <= last_id
+  claim lags_only_at(real, after, changed)
+
+  if real is some(boxes) {
+    real_boxes.a_change_leaves_one_box_behind(boxes, before, after, changed)
+  }
+}
+
+// Where `boxes` lists a box of the search's tree, or none if it's only planned.
+spec fn position_of(search: Search, at: Size) -> Size? {
+  if search.real is some(real) { real.positions.get(at) else none } else { at }
 }
 
 spec fn was_suggested(search: Search, id: Int) -> Bool { 1 <= id <= search.suggested }

@@ -17,7 +17,17 @@ proof fn estimate_is_optimistic(estimates: Estimates, tree: Tree, at: Size) {
     optimistic(tree, at, estimates.age),
   )
 
+  claim if tree.nodes[at].total.trials > 0 and tree.nodes[at].total.results == 0 {
+    estimates.of_boxes[at] is :borrowing(allowances)
+      and identical(allowances, limiting_allowances(tree, at, estimates.age))
+  }
+
+  prove estimates.is_current(tree, at)
+
   if tree.nodes[at].children is some((lower, upper)) {
+    prove estimates.is_current(tree, lower) and estimates.is_current(tree, upper)
+    prove tree.nodes[at].total.results
+      >= tree.nodes[lower].total.results + tree.nodes[upper].total.results
     estimate_is_optimistic(estimates, tree, lower)
     estimate_is_optimistic(estimates, tree, upper)
   }
@@ -33,7 +43,7 @@ proof fn only_outer_boxes_go_stale(
 ) {
   require stale.are_current(before) and changed < before.nodes.size
   require differs_only_around(before.nodes, after.nodes, changed)
-    and identical(before.options, after.options)
+    and after.has_set_own(before, changed, after.nodes[changed].own)
   require grown.age == stale.age and grown.fits(after)
   require every at, estimate in grown.of_boxes {
     identical(estimate, stale.of_boxes.get(at) else Estimate.untried)
@@ -47,6 +57,11 @@ proof fn only_outer_boxes_go_stale(
     if at < before.nodes.size {
       prove stale.is_current(before, at)
       growth_keeps_boxes_inside(before, after, changed, at)
+      if not is_inside(before.nodes, changed, at) {
+        prove at != changed
+        prove identical(before.nodes[at], after.nodes[at])
+        prove identical(stale.work_out(before, at), grown.work_out(after, at))
+      }
     }
   }
 }
@@ -60,4 +75,20 @@ proof fn growth_keeps_boxes_inside(before: Tree, after: Tree, inner: Size, outer
   if before.nodes[inner].parent is some(parent) {
     growth_keeps_boxes_inside(before, after, parent, outer)
   }
+}
+
+// Comparing allowances, and not whole scores, could round differently. That only comes up with
+// `look_ahead`, since otherwise a box with no results has no halves.
+internal proof fn estimates_follow_the_rule(tree: Tree, at: Size, age: Int) {
+  require at < tree.nodes.size and tree.nodes[at].total.trials > 0
+  require not tree.options.look_ahead or tree.nodes[at].total.results > 0
+
+  spec node = tree.nodes[at]
+  spec average = node.total.average else average_around(tree, at)
+  spec score = allowances_of(tree, at, age).added_to(average)
+  claim identical(optimistic(tree, at, age), match node.halves_if_full() {
+    some((lower, upper)) =>
+      min(score, max(optimistic(tree, lower, age), optimistic(tree, upper, age)))
+    none => score
+  })
 }
