@@ -46,6 +46,7 @@ internal fn Estimates.new(tree: Tree, age: Int) -> Estimates {
 
   var estimates = Estimates { age, of_boxes: List.filled(tree.nodes.size, Estimate.untried) }
   for at in reverse 0..tree.nodes.size {
+    // A box's halves come after it, so they're done first.
     invariant every other in at..tree.nodes.size { estimates.is_current(tree, other) }
 
     estimates.update_one(tree, at)

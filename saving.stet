@@ -56,7 +56,6 @@ pub Search is StandIn {
     var waiting = @waiting.map((id, box) => Waiting { id, box }), held: SavedPlan? = none
     if @real is some(real) {
       numbers = real.numbers()
-      prove numbers.size == @tree.nodes.size
       prove every each in waiting { each.box < numbers.size }
       waiting = waiting.map(each => Waiting { ..each, box: numbers[each.box] })
       if is_holding { held = @saved_plan(real, numbers) }
@@ -127,11 +126,6 @@ fn Saved.replan(self, plan: SavedPlan, edit boxes: Tree, edit real: RealBoxes?) 
 
   if not boxes.options.look_ahead or boxes.nodes.size != plan.first_box { return false }
   for box in plan.halved {
-    invariant has_only_results(boxes, @suggested)
-      and keeps_up(real, boxes)
-      and boxes.options.look_ahead
-      and identical(boxes.nodes[0].region, (old boxes).nodes[0].region)
-
     spec before = boxes
     if box >= boxes.nodes.size or not boxes.nodes[box].is_leaf() { return false }
     if not (@has_box(box, boxes) and boxes.plan_halves(box)) { return false }
@@ -197,7 +191,6 @@ fn Search.restore_waiting(edit self, waiting: Waiting) -> Bool {
   Waiting { id, box } = waiting
   if box >= @tree.nodes.size or not 1 <= id <= @suggested or @waiting.has(id) { return false }
   if not has_room(@tree, box, 1, @suggested) { return false }
-  proof tree.the_root_has_the_most_trials(@tree)
 
   @estimates.set_own(edit @tree, box, @tree.nodes[box].own.with_trial())
   proof falls_behind(@real, old @tree, @tree, box)

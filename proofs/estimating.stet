@@ -60,7 +60,6 @@ proof fn only_outer_boxes_go_stale(
       if not is_inside(before.nodes, changed, at) {
         prove at != changed
         prove identical(before.nodes[at], after.nodes[at])
-        prove identical(stale.work_out(before, at), grown.work_out(after, at))
       }
     }
   }

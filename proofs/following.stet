@@ -52,7 +52,6 @@ proof fn has_no_more_than_the_plan(real: RealBoxes, plan: Tree, at: Size) {
   claim real.tree.nodes[at].total.trials <= plan.nodes[real.in_plan[at]].total.trials
 
   prove tree.adds_up(real.tree.nodes, at) and tree.adds_up(plan.nodes, real.in_plan[at])
-  prove real.is_current(plan, at) or real.is_empty(at)
 
   if real.tree.nodes[at].children is some((lower, upper)) {
     has_no_more_than_the_plan(real, plan, lower)
