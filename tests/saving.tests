@@ -150,6 +150,27 @@ test "a file with invalid planned boxes or held trials is refused" {
   expect json.try_decode<Search>(roomy.replace(right, wrong)) is none
 }
 
+test "a real box's results can't be listed as held" {
+  text = held_json.replace(`,{"id":3,"box":2}`, "")
+  expect json.try_decode<Search>(text) is not none
+  expect json.try_decode<Search>(text.replace(`"box":3,"results"`, `"box":2,"results"`)) is none
+}
+
+test "a search is refused if what's held would shift to another region" {
+  text = `{"ranges":[{"low":0,"high":8}],`
+    + `"options":{"noise":0,"steepness":1,"min_results":2,"look_ahead":true},"suggested":9,`
+    + `"measured":[{"box":0,"results":2,"average":0},{"box":1,"results":2,"average":0},`
+    + `{"box":2,"results":1,"average":0}],"waiting":[{"id":9,"box":5}],`
+    + `"held":{"first_box":5,"halved":[3],"measured":[]}}`
+  expect json.decode<Search>(text).waiting() == [Suggestion { id: 9, values: [0.5] }]
+
+  // There would be as many real boxes, but box 3 would be a half of box 2.
+  swapped = text
+    .replace(`"box":1,"results":2`, `"box":1,"results":1`)
+    .replace(`"box":2,"results":1`, `"box":2,"results":2`)
+  expect json.try_decode<Search>(swapped) is none
+}
+
 test "a search that's saved and read at every step goes on just as one that isn't" (
   seed: u32,
   look_ahead: Bool,
