@@ -34,7 +34,8 @@ demo/main.stet tunes two settings, with eight trials out at a time.
 | `waiting()` | Lists the trials that can still be reported, lowest id first, each with the id and the values that `suggest` gave. |
 | `best()` | Returns the best region so far, with its center, average and number of results, or none before the first result. |
 | `boxes()` | Lists every box, with its region, children, counts and required results. |
-| `json.encode(search)`, `json.decode<Search>(text)` | Saves and restores a search, with its waiting trials. `bytes` works too. |
+| `held()` | With `look_ahead`, gives the number of held `trials`, and how many of those have `results`. |
+| `json.encode(search)`, `json.decode<Search>(text)` | Saves and restores a search, with its waiting trials and everything held. `bytes` works too. |
 
 ## Options
 | Option | What to give |
@@ -42,6 +43,7 @@ demo/main.stet tunes two settings, with eight trials out at a time.
 | `noise` | The standard deviation of the reward at one fixed choice of settings. For rewards between 0 and 1, 0.5 is always enough. |
 | `steepness` | How much the true reward would change from one corner of the ranges to the opposite one, if it kept its steepest slope all the way. |
 | `min_results` | The fewest results of its own that a box needs before it's split, or is picked as the best. It's 1 unless you say. |
+| `look_ahead` | Whether a batch may go on into boxes that haven't been split off yet. It's off unless you say. Turn it on if you start many trials before you report any. |
 
 If you're unsure, guess high. Too much `noise` or `steepness` costs extra trials, but too little can settle on the wrong peak. To minimize, negate the reward. For a setting that spans orders of magnitude, search its logarithm.
 
@@ -64,11 +66,39 @@ for trial in search.waiting() {
 }
 ```
 
+## A day's batch
+Without `look_ahead`, a batch only tries the centers of the leaves that there are, so the tree grows one level for each batch. With it, a batch goes as deep as its size allows:
+
+```stet
+var search = Search.new([threshold], Options { noise: 0.1, steepness: 1.0, look_ahead: true })
+
+// In the morning. These try 63 values, where without the option they'd all be at 0.5.
+batch = List.filled_by(1000, _ => search.suggest())
+
+// In the evening, in any order. `reward_of` is your own code.
+for trial in batch {
+  match reward_of(trial) {
+    some(reward) => search.report(trial.id, reward)
+    none => search.cancel(trial.id)
+  }
+}
+
+Console.print("{search.held().results} results are still held")
+```
+
+A box is **full** if it can be halved, and has as many trials of its own, waiting or reported, as it requires results. A suggestion passes through a full box into one of its halves, which is **planned** until the split. A trial in a planned box is **held**. You report, cancel and list it like any other, and its result steers later suggestions. But `boxes()` and `best()` leave it out until its box is real, which takes the required results of every box around it.
+
+- **One lost trial keeps results held** in all of the planned boxes inside its own, until it's canceled and its box is measured again. If that's the first box, it's everything else. Canceling alone isn't enough, and the box is only suggested again when it's the most promising.
+- **The first batch is spread over poor values too,** since there are no results to steer it. If a poor value is costly, start with a small batch.
+- If each trial is reported or canceled before the next is suggested, the option changes nothing.
+
+Suggesting 100,000 trials and then reporting them took about 0.2 s, in each of five orders, even with a `noise` of 0. The time grows with the depth of the tree: it was 6 s in one that had already been halved over 1,000 times.
+
 ## How it searches
 This is a form of hierarchical optimistic optimization (Bubeck, Munos, Stoltz and Szepesvári, "X-Armed Bandits", 2011). A box's average and counts include the boxes inside it.
 
 - **Its score** is its average, plus `steepness × size`, plus `noise × sqrt(2 ln t / trials)`. The size is its widest side, as a share of that setting's range, and t is the next power of two above the number of suggestions.
-- **Its optimistic estimate** is that score, or the higher of its children's estimates if that's less. A suggestion follows the higher estimate down to a leaf, and is that leaf's center.
+- **Its optimistic estimate** is that score, or the higher of its children's estimates if that's less. A suggestion follows the higher estimate down to a leaf, and is that leaf's center. With `look_ahead` it stops at the first box that isn't full, whose estimate is just its score, and planned boxes count as real ones do.
 - **It's halved** across its widest side once it has `(2 × noise / (steepness × size))²` results of its own, and at least `min_results`.
 
 `best()` chooses among the boxes like this:
@@ -79,10 +109,10 @@ This is a form of hierarchical optimistic optimization (Bubeck, Munos, Stoltz an
 
 The best region needn't hold the exact peak. Its `average` and `results` are of the whole region, so they include the boxes inside it, and aren't just what its `values` earned.
 
-It suits a handful of settings whose rewards don't drift over time. A million trials with a `noise` of a tenth of the `steepness` took one to three seconds with two settings. With ten they took five seconds, made two million boxes, and had only narrowed each setting to a quarter or an eighth of its range. With a `noise` of 0 the tree gets much deeper, and a trial took up to 0.4 ms. `best()` looks at every box, and took 0.12 s for two million. `waiting()` took 0.6 s to list a million trials.
+It suits a handful of settings whose rewards don't drift over time. A million trials with a `noise` of a tenth of the `steepness` took under a second with two settings. With ten they took three seconds, made two million boxes, and had only narrowed each setting to a quarter or an eighth of its range. With a `noise` of 0 the tree gets much deeper, and a trial took up to 0.4 ms. `best()` looks at every box, and took 0.12 s for two million. `waiting()` took 0.6 s to list a million trials.
 
 ## What's proved
-These hold for every search, including one that was read from a file. laws.stet states those about the tree, zoom.stet those about the calls, and saving.stet those about the saved form.
+These hold for every search, including one that was read from a file. laws.stet states those about the tree, zoom.stet those about the calls, and saving.stet those about the saved form. A box is a real one, unless it says otherwise.
 
 **The tree**
 - Every point of the ranges is in exactly one leaf, and no other point is in any.
@@ -90,10 +120,18 @@ These hold for every search, including one that was read from a file. laws.stet 
 - No box is split before its required number of results has arrived, and that number is at least `min_results`. A box that has them has been split, if it can be halved.
 - No call removes a box, or changes its position or its region. Every average is finite.
 
+**Looking ahead**
+- Every trial counts in exactly one box, real or planned. `boxes()` lists each real one once, with all of its own trials and results, and `held()` counts exactly those in the planned ones. With the option off, nothing is held.
+- A planned box keeps its region, its trials and its results when it becomes real, and then stays real.
+- With the option on, no box that can be halved, real or planned, has more trials of its own than it requires results.
+- A saved form that lists planned boxes is refused if the option is off.
+
 **The calls**
+
+The box that a trial comes from may be a planned one.
 - `Search.new` accepts exactly those ranges and options that make sense: at least one range, finite ends in order, a finite `noise` of at least 0, a finite `steepness` above 0, and a `min_results` of at least 1.
-- Every suggestion is in the ranges and in a leaf. At no split on the way to that leaf does the other half have a higher optimistic estimate, worked out afresh from the tree.
-- `suggest` adds exactly one trial, to that leaf. Its ids count up by one from 1, and go on from where they were in a search that's saved and read. It only fails once 2^56 ids have been given out.
+- Every suggestion is in the ranges, and is the center of a leaf, or with `look_ahead`, of the first box on its way that isn't full, real or planned. At no step on that way does the other half have a higher optimistic estimate, worked out afresh from the tree.
+- `suggest` adds exactly one trial, to that box. Its ids count up by one from 1, and go on from where they were in a search that's saved and read. It only fails once 2^56 ids have been given out.
 - A report is accepted exactly when its trial is waiting and its reward is finite. It adds one result to the box that the trial came from, and that trial can't be reported again.
 - A box's first reward becomes its own average, and a later one leaves that average between the reward and where it was. Every other box's own results and average stay exactly as they were, and `suggest` and `cancel` change none.
 - A cancel is accepted exactly when its trial is waiting. It takes exactly one trial away, from the box that it came from.
@@ -108,15 +146,18 @@ These hold for every search, including one that was read from a file. laws.stet 
 
 ## Where the proofs stop
 - They take the formulas as they're written: a side's middle (and so whether it can be halved), a box's size, its score, its pessimistic estimate, the width of its interval and its required results. A slip in one could leave every claim true.
+- For a full box with no results in it, they take the estimate to be set by comparing allowances, since every score there borrows the same average. That this equals comparing the scores is only tested, and rounding could tell them apart if there's noise.
 - They don't say how far a reward moves an average, or how a box's average combines those of the boxes inside it.
 - They say that a search which is read keeps the rules, its count of ids and its waiting ids, but not that a saved search is accepted, or is otherwise the same search again.
 - They assume that Stet's own libraries work, including its JSON and bytes, and don't cover running out of memory.
 
 ## What's only tested
-- The formulas, the averages, and which side is halved. These are compared with a plain model, whose runs have late and canceled trials, fixed settings, sides too narrow to halve, and saves and restores. Ties have their own examples.
-- That with no noise, no values that were tried have earned more than the best ones. The proof speaks of boxes, and two very narrow ones can have the same center.
+- The formulas, the averages, and which side is halved. These are compared with a plain model, whose runs have late and canceled trials, large batches with `look_ahead`, fixed settings, sides too narrow to halve, and saves and restores. Ties have their own examples.
+- That with one trial at a time, `look_ahead` changes no suggestion, box or best region.
+- The order of the boxes that one report splits, and the time that a batch of 100,000 takes (test/batch.stet).
+- That with no noise, no values that were tried have earned more than the best ones, if the same values always earn the same and nothing is held. The proof speaks of boxes, and two very narrow ones can have the same center.
 - That it finds the peak of several known problems, with rewards that are late and out of order, and after lost trials have been canceled.
-- That a saved search is read back exactly, with the same values for each waiting trial, and goes on as the original would. That's tried with extreme numbers, at the last id, with a million trials (test/million.stet), and on what the first version saved.
+- That a saved search is read back exactly, with the same values for each waiting trial and the same things held, and goes on as the original would. That's tried with extreme numbers, at the last id, with a million trials (test/million.stet), and on what the first version saved. Versions from before `look_ahead` can't read the bytes that this one saves, and can only be trusted with its JSON if the option is off.
 - That a damaged file is refused in the cases that NOTES.md lists, and that a change to its options or to a count never moves a trial to another region. Other damage can go unnoticed, such as a changed average, a waiting trial that names another box, or entries that were dropped or reordered.
 
 No rule is left to a check at run time, apart from the checks on what you pass in or read from a file.
