@@ -1,7 +1,7 @@
 # Notes
 
 ## Open questions
-None.
+Should a late reward count if its box has been filled again? With `look_ahead` on, a later trial can take the place of a canceled one. Reopening the first would then give the box more trials than it requires, which breaks rule 12. The ticket for `reopen` doesn't name that rule, so it's kept: that one reopen is refused as `box_full`, and its reward is still wasted. To take it, rule 12 would have to leave out reopened trials.
 
 ## Rules that always hold
 A box is a real one here, unless it's called planned.
@@ -16,9 +16,11 @@ A box is a real one here, unless it's called planned.
 8. The best region is never one that's passed over, and has at least `min_results` results of its own whenever any box has.
 9. With a `noise` of 0 and a `min_results` of 1, no values that were tried have a higher average reward than the ones that `best` names. This leaves out what's held, and assumes that the same values always earn the same reward.
 10. `waiting()` lists exactly the trials that can still be reported, once each, with the values that were suggested for them, also after a save and a read.
-11. Every trial that wasn't canceled counts exactly once, either as held or in the box whose center it tried, also after a save and a read.
+11. Every trial that wasn't canceled, or has been reopened since, counts exactly once, either as held or in the box whose center it tried, also after a save and a read.
 12. With `look_ahead` on, no box that can be halved, real or planned, has more trials of its own than it requires results.
-13. If each trial is reported or canceled before the next is suggested, `look_ahead` changes no suggestion, box or best region.
+13. If each trial is reported or canceled before the next is suggested, `look_ahead` changes no suggestion, box or best region. A trial that's reopened has been out all along, so its cancel doesn't count here.
+14. Canceling a trial and reopening it straight away changes no later answer.
+15. A reopened trial has the values that were suggested for it, and a trial that has been reported never waits again.
 
 ## Other rules
 - Trial ids count up from 1, and a search never reuses one. An id means something only to the search that gave it out.
@@ -38,7 +40,7 @@ A box is a real one here, unless it's called planned.
 - A box requires enough results for two standard errors to fit in its allowance for size, and never fewer than `min_results`.
 - Values that never get a reward go on being suggested, or with `look_ahead` on, those around them do. It's for the user to report a poor reward for them.
 - A trial waits until it's reported or canceled, and never times out. A reward that isn't finite is refused, and its trial goes on waiting.
-- A canceled trial leaves every box's counts, but still counts as a suggestion in t.
+- A canceled trial leaves every box's counts until it's reopened, but still counts as a suggestion in t.
 - A saved search is refused if its ranges or options are invalid, it has more trials than suggestions, it lists a box or an id twice, it names a box that doesn't exist or an id that wasn't given out, or a box that it lists as measured has no results or an average that isn't finite.
 - It's also refused if a box that was split has too few results for its options, and that would move a result or a waiting trial to another region.
 - A saved search has no checksum.
@@ -55,3 +57,13 @@ A box is a real one here, unless it's called planned.
 - A saved search is refused if it has something held with the option off, or held in a box that its ranges can't have.
 - It's also refused if it breaks rule 12, as when the option was edited to on, or if it has something held and its options no longer give it the same real boxes.
 - Suggesting 100,000 trials and then reporting them, in any order, takes seconds at most, even with a `noise` of 0.
+
+## Reopening
+- `reopen` takes back a cancel. The trial waits again under its id, and counts in the box that it came from, or as held if that's only planned. It uses no id, and doesn't count in t.
+- A report or a cancel for a canceled trial is refused as already settled, until it's reopened. A trial can be canceled and reopened any number of times.
+- A reopen is refused as unknown if the id was never given out, as already settled if it has been reported, and as not canceled if it's waiting. A refusal changes nothing.
+- With `look_ahead` on, it's also refused while the trial's box is full. The trial stays canceled, and can be reopened if a cancel makes room there.
+- Canceled trials are saved, and never expire. One that was canceled in a save from before `reopen` is refused as already settled.
+- A saved search is refused if it has one id as both canceled and waiting. Canceled trials count among its trials, which can't outnumber its suggestions.
+- If an edit to a file, such as turning `look_ahead` off, takes away a canceled trial's box, the file still opens, and that trial is already settled. The same goes for all those in planned boxes, if the edit changes how many boxes are real.
+- The order of the waiting and canceled trials in a saved search means nothing, and a cancel and a reopen may change it.
