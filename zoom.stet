@@ -47,7 +47,12 @@ SetupError is Shown {
   }
 }
 
-pub type TrialError = unknown_trial(Int) | already_settled(Int) | reward_not_finite(Int)
+pub type TrialError =
+  | unknown_trial(Int)
+  | already_settled(Int)
+  | reward_not_finite(Int)
+  | not_canceled(Int)
+  | box_full(Int)
 
 TrialError is Shown {
   fn text(self) -> Text {
@@ -55,6 +60,8 @@ TrialError is Shown {
       :unknown_trial(id) => "trial {id} was never suggested"
       :already_settled(id) => "trial {id} has already been reported or canceled"
       :reward_not_finite(id) => "the reward for trial {id} isn't finite"
+      :not_canceled(id) => "trial {id} isn't canceled, and is still waiting"
+      :box_full(id) => "other trials have filled the box that trial {id} came from"
     }
   }
 }
@@ -80,6 +87,8 @@ pub type Search {
   suggested: Int = 0,
   // The box that each waiting trial was suggested from, by the trial's id.
   waiting: Map<Int, Size> = Map(),
+  // The same for each canceled trial, in case it's reopened.
+  canceled: Map<Int, Size> = Map(),
 }
   claim every point: List<F64> {
     @tree.nodes[0].region.contains(point) == is_in_ranges(point, @ranges)
@@ -268,8 +277,8 @@ pub fn Search.report(edit self, id: Int, reward: F64) fails TrialError {
   _ = @waiting.swap_remove(id)
 }
 
-// Gives up on a trial, which no longer counts. Its values may well be suggested again, so if they
-// were to blame, report a poor reward instead.
+// Gives up on a trial, which no longer counts unless it's reopened. Its values may well be
+// suggested again, so if they were to blame, report a poor reward instead.
 pub fn Search.cancel(edit self, id: Int) fails TrialError {
   claim succeeds == (old self).is_waiting_for(id)
   claim if fails :unknown_trial(_) { not was_suggested(self, id) }
@@ -290,6 +299,22 @@ pub fn Search.cancel(edit self, id: Int) fails TrialError {
   proof falls_behind(@real, old @tree, @tree, at)
   catch_up(edit @real, @tree, at)
   _ = @waiting.swap_remove(id)
+  @canceled[id] = at
+}
+
+// Takes back a cancel, so that the trial waits again in the box that it came from. With
+// `look_ahead`, that's refused if other trials have filled the box since.
+pub fn Search.reopen(edit self, id: Int) fails TrialError {
+  if not 1 <= id <= @suggested { fail :unknown_trial(id) }
+  if @waiting.has(id) { fail :not_canceled(id) }
+  at = @canceled.get(id) else fail :already_settled(id)
+  if not @tree.can_take(at, @tree.nodes[at].own.trials + 1) { fail :box_full(id) }
+
+  @estimates.set_own(edit @tree, at, @tree.nodes[at].own.with_trial())
+  proof falls_behind(@real, old @tree, @tree, at)
+  catch_up(edit @real, @tree, at)
+  @waiting[id] = at
+  _ = @canceled.swap_remove(id)
 }
 
 // Passes a change to one box of the plan on to the real boxes, if they're kept apart from it.

@@ -144,6 +144,8 @@ test "a refusal says what was wrong" {
   expect "{TrialError.unknown_trial(7)}" == "trial 7 was never suggested"
   expect "{TrialError.already_settled(7)}" == "trial 7 has already been reported or canceled"
   expect "{TrialError.reward_not_finite(7)}" == "the reward for trial 7 isn't finite"
+  expect "{TrialError.not_canceled(7)}" == "trial 7 isn't canceled, and is still waiting"
+  expect "{TrialError.box_full(7)}" == "other trials have filled the box that trial 7 came from"
 }
 
 test "halves that look equally good take turns" {
