@@ -1,7 +1,8 @@
 // Saving a search, so that it can go on after a restart.
 //
-// Only the results, the waiting trials and which boxes are planned are saved. Reading grows the
-// tree again by the usual rules, so no file can give it a gap, a wrong count or an early split.
+// Only the results, the waiting and canceled trials, and which boxes are planned are saved. Reading
+// grows the tree again by the usual rules, so no file can give it a gap, a wrong count or an early
+// split.
 
 part of zoom
 
@@ -17,9 +18,13 @@ pub data Saved {
   measured: List<Measured>,
   // A held trial is listed here too, with the number of its planned box.
   waiting: List<Waiting>,
-  // This is none unless something is held.
+  // This is none unless something is held, or would be if a trial were reopened.
   held: SavedPlan? = none,
+  canceled: List<Canceled> = [],
 }
+
+// A search with no canceled trials has the same JSON as before they were saved.
+pub Saved is Json { omits_defaults = true }
 
 // The planned boxes. Their numbers go on from the real boxes' positions.
 pub data SavedPlan {
@@ -32,6 +37,7 @@ pub data SavedPlan {
 // A box's own results.
 pub data Measured { box: Size, results: Size, average: F64 }
 pub data Waiting { id: Int, box: Size }
+pub data Canceled { id: Int, box: Size }
 
 pub Search is Json { is_saved = true }
 pub Search is Bytes
@@ -54,14 +60,26 @@ pub Search is StandIn {
 
     measured.sort_by_int(each => nodes[each.box].children?.0 else nodes.size)
     var waiting = @waiting.map((id, box) => Waiting { id, box }), held: SavedPlan? = none
+    var canceled = @canceled.map((id, box) => Canceled { id, box })
     if @real is some(real) {
       numbers = real.numbers()
       prove every each in waiting { each.box < numbers.size }
       waiting = waiting.map(each => Waiting { ..each, box: numbers[each.box] })
-      if is_holding { held = @saved_plan(real, numbers) }
+      canceled = canceled.map(each => Canceled { ..each, box: numbers[each.box] })
+      if is_holding or canceled.any(each => each.box >= nodes.size) {
+        held = @saved_plan(real, numbers)
+      }
     }
 
-    Saved { ranges: @ranges, options: @options(), suggested: @suggested, measured, waiting, held }
+    Saved {
+      ranges: @ranges,
+      options: @options(),
+      suggested: @suggested,
+      measured,
+      waiting,
+      held,
+      canceled,
+    }
   }
 
   rejection = "isn't a state that a search can be in"
@@ -69,14 +87,16 @@ pub Search is StandIn {
   fn from_stand_in(take saved: Saved) -> Search? {
     claim if result is some(search) { search.suggested == (old saved).suggested }
     claim if result is some(search) { has_these_waiting(search, (old saved).waiting) }
-    claim if (old saved).held is not none and not (old saved).options.look_ahead { result is none }
+    claim if (old saved).is_holding() and not (old saved).options.look_ahead { result is none }
 
     fresh = Search.new(saved.ranges, saved.options) catch _ { return none }
     var boxes = fresh.tree, real = fresh.real
     if not regrow(edit boxes, edit real, saved.measured, saved.suggested) { return none }
     if not saved.measured.all(each => saved.is_in_place(each.box, boxes)) { return none }
-    if saved.held is some(plan) and not saved.replan(plan, edit boxes, edit real) { return none }
+    is_replanned = saved.held is some(plan) and saved.replan(plan, edit boxes, edit real)
+    if saved.is_holding() and not is_replanned { return none }
     if not saved.waiting.all(each => saved.has_box(each.box, boxes)) { return none }
+    canceled = try saved.reopenable(boxes, is_replanned)
 
     estimates = Estimates.new(boxes, age_after(saved.suggested))
     var search = Search {
@@ -85,6 +105,7 @@ pub Search is StandIn {
       real,
       estimates,
       suggested: saved.suggested,
+      canceled,
     }
 
     for waiting in saved.waiting {
@@ -114,15 +135,46 @@ fn Search.saved_plan(self, real: RealBoxes, numbers: [Size]) -> SavedPlan {
   SavedPlan { first_box: real.tree.nodes.size, halved, measured }
 }
 
+// Whether a result or a waiting trial is in a planned box.
+fn Saved.is_holding(self) -> Bool {
+  plan = @held else return false
+  not plan.measured.is_empty() or @waiting.any(each => each.box >= plan.first_box)
+}
+
+// Returns the box of each canceled trial, or none if their list is invalid. Edited options can take
+// a box away, and since a canceled trial counts nowhere, that only means it can't be reopened.
+fn Saved.reopenable(self, regrown: Tree, is_replanned: Bool) -> Map<Int, Size>? {
+  if regrown.nodes[0].total.trials > @suggested - @waiting.size - @canceled.size { return none }
+  var boxes = Map<Int, Size>()
+  for each in @canceled {
+    if not 1 <= each.id <= @suggested or boxes.has(each.id) { return none }
+    if not @could_name(each.box) { return none }
+    boxes[each.id] = each.box
+  }
+
+  if @waiting.any(each => boxes.has(each.id)) { return none }
+  boxes.retain(
+    (_, box) => box < regrown.nodes.size
+      and if @is_planned(box) { is_replanned } else { @is_in_place(box, regrown) }
+  )
+  boxes
+}
+
+fn Saved.is_planned(self, box: Size) -> Bool { @held is some(plan) and box >= plan.first_box }
+
+// Whether the search could have had this box when it was saved, whatever its options were.
+fn Saved.could_name(self, box: Size) -> Bool {
+  if @held is some(plan) and box >= plan.first_box { return plan.has_box(box) }
+  box <= 2 * @measured.size
+}
+
 // Adds the planned boxes and their results to the real ones, which have been grown again.
 fn Saved.replan(self, plan: SavedPlan, edit boxes: Tree, edit real: RealBoxes?) -> Bool {
   proved require has_only_results(boxes, @suggested) and keeps_up(real, boxes)
-  claim if result {
-    has_only_results(boxes, @suggested)
-      and keeps_up(real, boxes)
-      and (old boxes).options.look_ahead
-      and identical(boxes.nodes[0].region, (old boxes).nodes[0].region)
-  }
+  claim has_only_results(boxes, @suggested)
+    and keeps_up(real, boxes)
+    and identical(boxes.nodes[0].region, (old boxes).nodes[0].region)
+  claim if result { (old boxes).options.look_ahead }
 
   if not boxes.options.look_ahead or boxes.nodes.size != plan.first_box { return false }
   for box in plan.halved {

@@ -1,5 +1,7 @@
 // Taking back a cancel.
 
+import bytes
+import codec
 import json
 import zoom { Held, Options, Range, Search, Suggestion }
 
@@ -122,4 +124,115 @@ test "a box that can't be halved always has room" {
   search.report(search.suggest().id, 0.0)
   search.reopen(1)
   expect search.boxes()[0].own.trials == 2
+}
+
+fn read_back(search: Search) -> Search {
+  if each(true, false) { return json.decode<Search>(json.encode(search)) }
+  bytes.try_decode<Search>(bytes.encode(search)) else panic("the bytes should be read")
+}
+
+// Both are from planned boxes, in which nothing is held.
+fn with_two_canceled() -> Search {
+  var search = with_trials_out(3)
+  search.cancel(2)
+  search.cancel(3)
+  expect search.held() == nothing
+  search
+}
+
+fn expect_the_third_is_reopened(take search: Search) {
+  search.reopen(3)
+  expect waiting_values(search) == [(1, 0.5), (3, 0.75)] and search.held().trials == 1
+  expect search.suggest() == Suggestion { id: 4, values: [0.25] }
+}
+
+test "a trial can be reopened after a save and a read" {
+  expect_the_third_is_reopened(read_back(with_two_canceled()))
+}
+
+fn read_sample(text: Str, hex: Str) -> Search {
+  if each(true, false) { return json.decode<Search>(text) }
+  encoded = codec.from_hex(hex) else panic("the sample should be hex")
+  bytes.try_decode<Search>(encoded) else panic("the bytes should be read")
+}
+
+// Trial 1 was canceled, and the version before `reopen` saved this. Don't write it again.
+const earlier_json = `{"ranges":[{"low":0,"high":1}],`
+  + `"options":{"noise":0,"steepness":1,"min_results":1,"look_ahead":false},`
+  + `"suggested":1,"measured":[],"waiting":[]}`
+
+const earlier_bytes = "86c60d611a14688d830fa072e80160a102d0252084e20000000000000000e20000000000"
+  + "00f03f84e9749586acacc2d000e2000000000000000001e2000000000000f03fe060"
+
+test "a trial that was canceled in a save from before reopen is settled" {
+  var search = read_sample(earlier_json, earlier_bytes)
+  expect search.reopen(1) fails :already_settled(1)
+  expect search.suggest().id == 2
+  search.cancel(2)
+  search.reopen(2)
+  expect waiting_values(search) == [(2, 0.5)]
+}
+
+// This is `with_two_canceled`. Don't write it again from newer code either.
+const canceled_json = `{"ranges":[{"low":0,"high":1}],`
+  + `"options":{"noise":0,"steepness":1,"min_results":1,"look_ahead":true},`
+  + `"suggested":3,"measured":[],"waiting":[{"id":1,"box":0}],`
+  + `"held":{"first_box":1,"halved":[0,1,2],"measured":[]},`
+  + `"canceled":[{"id":2,"box":1},{"id":3,"box":2}]}`
+
+const canceled_bytes = "87c60d611a742514688d830fa072e80360a202f40ed85d01020203a102d0252084e20000"
+  + "000000000000e2000000000000f03f84e9749586acacc2d001e2000000000000000001e2000000000000f03f"
+  + "83611a0c787eed600143000102a102f40ed85d0001"
+
+test "a search that was saved with canceled trials is read as it was" {
+  expect json.encode(with_two_canceled()) == canceled_json
+  expect codec.hex(bytes.encode(with_two_canceled())) == canceled_bytes
+  expect_the_third_is_reopened(read_sample(canceled_json, canceled_bytes))
+}
+
+test "a file with invalid canceled trials is refused" {
+  roomy = canceled_json
+    .replace(`"suggested":3`, `"suggested":9`)
+    .replace(`"look_ahead":true`, each(`"look_ahead":true`, `"look_ahead":false`))
+  expect json.try_decode<Search>(roomy) is not none
+  (right, wrong) = each(
+    (`"id":2`, `"id":1`),  // It's waiting too.
+    (`"id":2`, `"id":3`),
+    (`"id":2`, `"id":0`),
+    (`"id":2`, `"id":10`),
+    (`"id":2,"box":1`, `"id":2,"box":7`),
+    (`"held"`, `"unknown"`),
+  )
+  expect roomy.contains(right)
+  expect json.try_decode<Search>(roomy.replace(right, wrong)) is none
+}
+
+test "a file is refused if a reported trial has been added to the canceled ones" {
+  var search = with_trials_out(2, without_looking_ahead)
+  report_all(edit search, [1])
+  search.cancel(2)
+  var file = search.stand_in()
+  file.canceled.push(zoom.Canceled { id: 1, box: 0 })
+  expect Search.from_stand_in(file) is none
+}
+
+test "with the option edited to off, only the trials from real boxes can be reopened" {
+  var search = with_two_canceled()
+  search.cancel(1)
+  var file = search.stand_in()
+  file.options.look_ahead = false
+  search = Search.from_stand_in(file) else panic("nothing is held, so it should be read")
+  search.reopen(1)
+  report_all(edit search, [1])
+  expect search.reopen(each(2, 3)) fails :already_settled(_)
+}
+
+test "a canceled trial is settled if edited options take its box away" {
+  var search = with_trials_out(1, Options { ..exact, look_ahead: each(true, false) })
+  report_all(edit search, [1])
+  search.cancel(search.suggest().id)
+  var file = search.stand_in()
+  file.options.min_results = 2
+  search = Search.from_stand_in(file) else panic("no trial would move, so it should be read")
+  expect search.reopen(2) fails :already_settled(2)
 }

@@ -118,7 +118,10 @@ test "a search that was saved with something held is read as it was" {
     bytes.try_decode<Search>(encoded) else panic("the bytes should be read")
   }
 
-  expect json.encode(search) == held_json and bytes.encode(search) == encoded
+  // Bytes name every field, so they now have an empty list of canceled trials too.
+  expect json.encode(search) == held_json
+  expect bytes.try_decode<Search>(bytes.encode(search)) is some(again)
+    and json.encode(again) == held_json
   expect search.boxes().size == 3 and search.held() == Held { trials: 2, results: 1 }
   expect search.waiting().map(trial => trial.values[0]) == [2.0, 6.0, 5.0]
 
