@@ -71,6 +71,23 @@ fn check_saving() {
   if restored.boxes() != search.boxes() { panic("it has other boxes") }
 }
 
+// Every trial is canceled and saved, and then every reward turns up.
+fn check_reopening() {
+  started = Clock.monotonic()
+  var search = new_search(2, 0.0)
+  batch = List.filled_by(trials, _ => search.suggest())
+  for trial in batch { search.cancel(trial.id) }
+  from_json = json.decode<Search>(json.encode(search))
+  search = bytes.try_decode<Search>(bytes.encode(from_json)) else panic("it wasn't read")
+  for trial in reverse batch { search.reopen(trial.id) }
+  if search.waiting() != batch { panic("other trials were reopened") }
+
+  for trial in batch { report(edit search, trial) }
+  taken = Clock.monotonic() - started
+  if taken > 20s { panic("reopening took {taken}") }
+  if search.boxes()[0].total.results != trials { panic("a late result was lost") }
+}
+
 fn main() {
   for order in Order.all {
     check_batch(new_search(1, 0.0), order, false)
@@ -79,4 +96,5 @@ fn main() {
 
   check_batch(new_search(1, 0.0), :by_value, true)
   check_saving()
+  check_reopening()
 }

@@ -56,8 +56,23 @@ fn check_all_waiting() {
   }
 }
 
+fn check_all_canceled() {
+  var search = new_search()
+  search.report(search.suggest().id, 0.0)
+  out = List.filled_by(trials, _ => search.suggest())
+  for trial in out { search.cancel(trial.id) }
+
+  from_json = json.decode<Search>(json.encode(search))
+  search = bytes.try_decode<Search>(bytes.encode(from_json)) else panic("the bytes weren't read")
+  for trial in out { search.reopen(trial.id) }
+  if search.waiting() != out {
+    panic("the reopened trials aren't those that were suggested")
+  }
+}
+
 fn main() {
   check_all_waiting()
+  check_all_canceled()
 
   var search = grown_search()
   if search.boxes()[0].total.results != trials { panic("a result was lost") }

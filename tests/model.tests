@@ -8,7 +8,14 @@ import zoom { Held, Options, Range, Region, Search, Suggestion }
 
 // The model names a box by the halves that lead to it, as in "01" for the lower half's upper half.
 data Trial { id: Int, values: List<F64>, box: Text, reward: F64? = none }
-data Model { ranges: List<Range>, options: Options, trials: List<Trial> = [], suggested: Int = 0 }
+
+data Model {
+  ranges: List<Range>,
+  options: Options,
+  trials: List<Trial> = [],
+  canceled: List<Trial> = [],
+  suggested: Int = 0,
+}
 
 // Two estimates this close are a tie, since the model rounds its averages differently.
 const rounding = 1e-9
@@ -133,8 +140,14 @@ fn Model.box_of(self, region: Region) -> Text {
 
 type Format = as_json | as_bytes
 
-// A u8 picks one of the waiting trials, and an i8 is a reward in tenths.
-type Step = suggest | report(u8, i8) | cancel(u8) | suggest_and_report(i8) | restart(Format)
+// A u8 picks one of the waiting or canceled trials, and an i8 is a reward in tenths.
+type Step =
+  | suggest
+  | report(u8, i8)
+  | cancel(u8)
+  | reopen(u8)
+  | suggest_and_report(i8)
+  | restart(Format)
 
 fn suggest(edit search: Search, edit model: Model) {
   suggestion = search.suggest()
@@ -155,6 +168,18 @@ fn report(edit search: Search, edit model: Model, at: Int, tenths: i8) {
   model.trials[at].reward = reward
 }
 
+fn reopen(edit search: Search, edit model: Model, at: Int) {
+  trial = model.canceled[at]
+  if model.options.look_ahead and model.is_enough(trial.box, model.own_trials(trial.box)) {
+    expect search.reopen(trial.id) fails :box_full(_)
+    return
+  }
+
+  search.reopen(trial.id)
+  model.trials.push(model.canceled.remove(at))
+  model.trials.sort_by_int(each => each.id)
+}
+
 fn pick_waiting(model: Model, pick: u8) -> Int? {
   var waiting = List<Int>()
   for at, trial in model.trials {
@@ -171,7 +196,11 @@ fn take_step(edit search: Search, edit model: Model, step: Step) {
       report(edit search, edit model, at, tenths)
     }
     :cancel(pick) => if pick_waiting(model, pick) is some(at) {
-      search.cancel(model.trials.remove(at).id)
+      search.cancel(model.trials[at].id)
+      model.canceled.push(model.trials.remove(at))
+    }
+    :reopen(pick) => if not model.canceled.is_empty() {
+      reopen(edit search, edit model, Int(pick) % model.canceled.size)
     }
     :suggest_and_report(tenths) => {
       suggest(edit search, edit model)
@@ -204,6 +233,20 @@ fn expect_same_waiting(search: Search, model: Model) {
   expect search.waiting() == waiting.map(trial => Suggestion { id: trial.id, values: trial.values })
   ids = waiting.map(trial => trial.id)
   for id in 0..=model.suggested + 1 { expect search.is_waiting_for(id) == ids.has(id) }
+}
+
+fn expect_only_canceled_trials_reopen(edit search: Search, model: Model) {
+  for trial in model.trials {
+    if trial.reward is none {
+      expect search.reopen(trial.id) fails :not_canceled(_)
+    } else {
+      expect search.reopen(trial.id) fails :already_settled(_)
+    }
+  }
+
+  for trial in model.canceled {
+    expect search.report(trial.id, 0.0) fails :already_settled(_)
+  }
 }
 
 // A box whose interval only just meets another's may be passed over or not, by rounding.
@@ -249,6 +292,7 @@ fn compare(settings: [Setting], options: Options, steps: [Step]) {
   var search = Search.new(ranges, options), model = Model { ranges, options }
   for step in steps {
     take_step(edit search, edit model, step)
+    expect_only_canceled_trials_reopen(edit search, model)
     expect_same_waiting(search, model)
     listed = model.without_held()
     expect_same_best(search, listed)
@@ -314,4 +358,22 @@ test "the search agrees with the model over a few large batches" {
 
   settings: List<Setting> = if each(true, false) { [:wide] } else { [:narrow(5), :wide] }
   compare(settings, Options { noise: each(0.0, 1.0), steepness: 13.0, look_ahead: true }, steps)
+}
+
+// Each evening's missing trials are canceled. Some turn up before the next batch, and some after.
+test "the search agrees with the model when rewards turn up late" {
+  var rng = random.new(each(0..2)), steps = List<Step>()
+  for _ in 0..4 {
+    steps += List.filled(15, Step.suggest)
+    steps += List.filled_by(8, _ => Step.cancel(u8(rng.below(256))))
+    steps += List.filled_by(22, _ => match rng.below(8) {
+      0..=2 => Step.reopen(u8(rng.below(256)))
+      3 => Step.restart(if rng.chance(0.5) { :as_json } else { :as_bytes })
+      else => Step.report(u8(rng.below(256)), i8(rng.between(-50, 50)))
+    })
+  }
+
+  settings: List<Setting> = if each(true, false) { [:wide] } else { [:narrow(5)] }
+  options = Options { noise: each(0.0, 2.0), steepness: 13.0, look_ahead: each(false, true) }
+  compare(settings, options, steps)
 }

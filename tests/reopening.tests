@@ -3,6 +3,7 @@
 import bytes
 import codec
 import json
+import random
 import zoom { Held, Options, Range, Search, Suggestion }
 
 const unit = Range { low: 0.0, high: 1.0 }
@@ -235,4 +236,90 @@ test "a canceled trial is settled if edited options take its box away" {
   file.options.min_results = 2
   search = Search.from_stand_in(file) else panic("no trial would move, so it should be read")
   expect search.reopen(2) fails :already_settled(2)
+}
+
+type Noise = Int where 0 <= it <= 3
+
+test "canceling a trial and reopening it straight away changes no later answer" (
+  noise: Noise,
+  look_ahead: Bool,
+  seed: u32,
+) {
+  var plain = Search.new([unit], Options { noise: F64(noise) / 10.0, steepness: 1.0, look_ahead })
+  var undone = copy plain, rng = random.new(seed)
+  for _ in 0..60 {
+    expect undone.suggest() == plain.suggest()
+    for trial in plain.waiting() {
+      undone.cancel(trial.id)
+      undone.reopen(trial.id)
+      if rng.chance(0.1) {
+        reward = rng.normal()
+        plain.report(trial.id, reward)
+        undone.report(trial.id, reward)
+      } else if rng.chance(0.03) {
+        plain.cancel(trial.id)
+        undone.cancel(trial.id)
+      }
+    }
+
+    expect undone.waiting() == plain.waiting() and undone.held() == plain.held()
+    expect undone.boxes() == plain.boxes() and undone.best() == plain.best()
+  }
+}
+
+type Few = Int where 1 <= it <= 4
+
+test "edited options never move a canceled trial to other values" (
+  noise: Noise,
+  min_results: Few,
+  seed: u32,
+) {
+  options = Options { noise: 0.1, steepness: 1.0, look_ahead: each(true, false) }
+  var search = Search.new([unit], options), rng = random.new(seed), canceled = List<Suggestion>()
+  for _ in 0..rng.below(8) {
+    for trial in List.filled_by(4, _ => search.suggest()) {
+      if rng.chance(0.6) {
+        search.report(trial.id, rng.float())
+      } else {
+        search.cancel(trial.id)
+        canceled.push(trial)
+      }
+    }
+  }
+
+  var file = search.stand_in()
+  file.options = Options {
+    noise: F64(noise) / 20.0,
+    steepness: 1.0,
+    min_results,
+    look_ahead: each(true, false),
+  }
+
+  edited = Search.from_stand_in(file) else return
+  for trial in canceled {
+    var reopened = copy edited
+    reopened.reopen(trial.id) catch _ { continue }
+    expect reopened.waiting() == [trial]
+  }
+}
+
+test "a batch whose missing rewards all turn up ends as if none had been missing" {
+  var on_time = Search.new([unit], Options { ..exact, noise: 0.1 })
+  batch = List.filled_by(1000, _ => on_time.suggest())
+  var late = copy on_time
+  for trial in batch {
+    reward = 1.0 - (trial.values[0] - 0.3).abs()
+    on_time.report(trial.id, reward)
+    if trial.id % 20 == 0 { late.cancel(trial.id) } else { late.report(trial.id, reward) }
+  }
+
+  expect late.held().results > 0
+  late = read_back(late)
+  for trial in batch.filter(trial => trial.id % 20 == 0) {
+    late.reopen(trial.id)
+    late.report(trial.id, 1.0 - (trial.values[0] - 0.3).abs())
+  }
+
+  expect late.held() == nothing and late.boxes().size == on_time.boxes().size
+  expect late.best() == on_time.best() and late.suggest() == on_time.suggest()
 }
