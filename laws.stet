@@ -91,3 +91,21 @@ pub proof fn looking_ahead_overfills_no_box(search: Search) {
     if box.region.can_be_halved() { box.own.trials <= box.required_results }
   }
 }
+
+// A cancel can always be taken back straight away, and every trial is then where it was.
+fn reopen_undoes_cancel(edit search: Search, id: Int) fails TrialError {
+  proved require search.is_waiting_for(id)
+  claim succeeds and search.suggested == (old search).suggested
+  claim every other: Int {
+    search.waiting.get(other) == (old search).waiting.get(other)
+      and search.canceled.get(other) == (old search).canceled.get(other)
+  }
+
+  claim every at, box in search.tree.nodes {
+    box.own.trials == own_tally(old search, at).trials
+      and has_the_same_results(old search, search, at)
+  }
+
+  search.cancel(id)
+  search.reopen(id)
+}

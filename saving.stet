@@ -48,6 +48,7 @@ pub Search is StandIn {
     claim never panics
     claim result.suggested == @suggested
     claim has_these_waiting(self, result.waiting)
+    claim every id: Int { @canceled.has(id) == is_listed(id, result.canceled) }
 
     is_holding = @held().trials > 0
     proof tree.the_root_has_the_most_trials(@real_tree())
@@ -65,6 +66,7 @@ pub Search is StandIn {
       numbers = real.numbers()
       prove every each in waiting { each.box < numbers.size }
       waiting = waiting.map(each => Waiting { ..each, box: numbers[each.box] })
+      prove every each in canceled { each.box < numbers.size }
       canceled = canceled.map(each => Canceled { ..each, box: numbers[each.box] })
       if is_holding or canceled.any(each => each.box >= nodes.size) {
         held = @saved_plan(real, numbers)
@@ -87,6 +89,14 @@ pub Search is StandIn {
   fn from_stand_in(take saved: Saved) -> Search? {
     claim if result is some(search) { search.suggested == (old saved).suggested }
     claim if result is some(search) { has_these_waiting(search, (old saved).waiting) }
+    claim if result is some(search) {
+      every id, _ in search.canceled { is_listed(id, (old saved).canceled) }
+    }
+
+    claim if any each in (old saved).waiting { is_listed(each.id, (old saved).canceled) } {
+      result is none
+    }
+
     claim if (old saved).is_holding() and not (old saved).options.look_ahead { result is none }
 
     fresh = Search.new(saved.ranges, saved.options) catch _ { return none }
@@ -144,9 +154,20 @@ fn Saved.is_holding(self) -> Bool {
 // Returns the box of each canceled trial, or none if their list is invalid. Edited options can take
 // a box away, and since a canceled trial counts nowhere, that only means it can't be reopened.
 fn Saved.reopenable(self, regrown: Tree, is_replanned: Bool) -> Map<Int, Size>? {
+  claim if result is some(boxes) {
+    regrown.nodes[0].total.trials + boxes.size <= @suggested
+      and (every id, at in boxes {
+        1 <= id <= @suggested and at < regrown.nodes.size and is_listed(id, @canceled)
+      })
+      and every each in @waiting { not is_listed(each.id, @canceled) }
+  }
+
   if regrown.nodes[0].total.trials > @suggested - @waiting.size - @canceled.size { return none }
   var boxes = Map<Int, Size>()
-  for each in @canceled {
+  for done, each in @canceled {
+    invariant boxes.size == done and every id, _ in boxes { 1 <= id <= @suggested }
+    invariant every id: Int { boxes.has(id) == is_listed(id, @canceled[..done]) }
+
     if not 1 <= each.id <= @suggested or boxes.has(each.id) { return none }
     if not @could_name(each.box) { return none }
     boxes[each.id] = each.box
@@ -236,13 +257,13 @@ fn Saved.is_in_place(self, box: Size, regrown: Tree) -> Bool {
 }
 
 fn Search.restore_waiting(edit self, waiting: Waiting) -> Bool {
-  claim @suggested == old @suggested
+  claim @suggested == old @suggested and identical(@canceled, old @canceled)
   claim if result { @is_waiting_for(waiting.id) }
   claim has_the_same_other_trials(old self, self, waiting.id)
 
   Waiting { id, box } = waiting
   if box >= @tree.nodes.size or not 1 <= id <= @suggested or @waiting.has(id) { return false }
-  if not has_room(@tree, box, 1, @suggested) { return false }
+  if @canceled.has(id) or not has_room(@tree, box, 1, @suggested - @canceled.size) { return false }
 
   @estimates.set_own(edit @tree, box, @tree.nodes[box].own.with_trial())
   proof falls_behind(@real, old @tree, @tree, box)
@@ -271,4 +292,8 @@ spec fn has_these_waiting(search: Search, listed: [Waiting]) -> Bool {
   every id: Int {
     search.is_waiting_for(id) == any each in listed { each.id == id }
   }
+}
+
+spec fn is_listed(id: Int, canceled: [Canceled]) -> Bool {
+  any each in canceled { each.id == id }
 }

@@ -93,10 +93,13 @@ pub type Search {
   claim every point: List<F64> {
     @tree.nodes[0].region.contains(point) == is_in_ranges(point, @ranges)
   }
-  claim @tree.nodes[0].total.trials <= @suggested <= last_id
+  claim @tree.nodes[0].total.trials + @canceled.size <= @suggested <= last_id
   claim @estimates.are_current(@tree)
   claim keeps_up(@real, @tree)
   claim every id, at in @waiting { 1 <= id <= @suggested and at < @tree.nodes.size }
+  claim every id, at in @canceled {
+    1 <= id <= @suggested and at < @tree.nodes.size and not @waiting.has(id)
+  }
   claim every at, node in @tree.nodes {
     node.own.waiting() == @waiting.values().count(each => each == at)
   }
@@ -117,16 +120,17 @@ pub type Search {
         and if position_of(old self, at) is some(position) { position_of(self, at) == position }
     }
   }
-  // A trial never moves to another box, and an id that has been settled never waits again.
+  // A trial never moves to another box, and one that has been reported never waits again.
   claim every pub method {
     @suggested >= old @suggested
-      and every id, at in @waiting { id > old @suggested or (old @waiting).get(id) == at }
+      and (every id, at in @waiting { id > old @suggested or unreported_box(old self, id) == at })
+      and every id, at in @canceled { unreported_box(old self, id) == at }
   }
-  // So a trial keeps its values for as long as it waits.
+  // So a trial keeps its values until it's reported, however often it's canceled and reopened.
   claim every pub method {
-    every id, at in @waiting {
-      id > old @suggested or waits_at(old self, id, @tree.nodes[at].region.center())
-    }
+    (every id, at in @waiting {
+      id > old @suggested or has_values(old self, id, @tree.nodes[at].region.center())
+    }) and every id, at in @canceled { has_values(old self, id, @tree.nodes[at].region.center()) }
   }
 
 pub fn Search.new(ranges: [Range], options: Options) -> Search fails SetupError {
@@ -255,7 +259,9 @@ pub fn Search.report(edit self, id: Int, reward: F64) fails TrialError {
   claim if fails :unknown_trial(_) { not was_suggested(self, id) }
   claim if fails :already_settled(_) { was_suggested(self, id) and not @is_waiting_for(id) }
   claim if fails :reward_not_finite(_) { @is_waiting_for(id) }
-  claim if succeeds { not @is_waiting_for(id) } else { identical(self, old self) }
+  claim never fails :not_canceled(_)
+  claim never fails :box_full(_)
+  claim if succeeds { unreported_box(self, id) is none } else { identical(self, old self) }
   claim has_the_same_other_trials(old self, self, id)
   claim trials(self) == trials(old self) and @suggested == old @suggested
   claim every at, box in @tree.nodes { box.own.trials == own_tally(old self, at).trials }
@@ -284,7 +290,10 @@ pub fn Search.cancel(edit self, id: Int) fails TrialError {
   claim if fails :unknown_trial(_) { not was_suggested(self, id) }
   claim if fails :already_settled(_) { was_suggested(self, id) }
   claim never fails :reward_not_finite(_)
+  claim never fails :not_canceled(_)
+  claim never fails :box_full(_)
   claim if succeeds { not @is_waiting_for(id) } else { identical(self, old self) }
+  claim if succeeds { @canceled.get(id) == (old @waiting).get(id) }
   claim has_the_same_other_trials(old self, self, id)
   claim if succeeds { trials(self) == trials(old self) - 1 }
   claim @suggested == old @suggested
@@ -305,9 +314,36 @@ pub fn Search.cancel(edit self, id: Int) fails TrialError {
 // Takes back a cancel, so that the trial waits again in the box that it came from. With
 // `look_ahead`, that's refused if other trials have filled the box since.
 pub fn Search.reopen(edit self, id: Int) fails TrialError {
+  claim succeeds == ((old @canceled).has(id) and not has_lost_its_place(old self, id))
+  claim if fails :unknown_trial(_) { not was_suggested(self, id) }
+  claim if fails :already_settled(_) {
+    was_suggested(self, id) and unreported_box(self, id) is none
+  }
+
+  claim if fails :not_canceled(_) { @is_waiting_for(id) }
+  claim if fails :box_full(_) { has_lost_its_place(self, id) }
+  claim never fails :reward_not_finite(_)
+  claim if succeeds {
+    @waiting.get(id) == (old @canceled).get(id)
+  } else {
+    identical(self, old self)
+  }
+
+  claim has_the_same_other_trials(old self, self, id)
+  claim if succeeds { trials(self) == trials(old self) + 1 }
+  claim @suggested == old @suggested
+  claim if succeeds {
+    every at, box in @tree.nodes {
+      box.own.trials == own_tally(old self, at).trials + one_if(@waiting.get(id) == at)
+    }
+  }
+
+  claim every at in 0..@tree.nodes.size { has_the_same_results(old self, self, at) }
+
   if not 1 <= id <= @suggested { fail :unknown_trial(id) }
   if @waiting.has(id) { fail :not_canceled(id) }
   at = @canceled.get(id) else fail :already_settled(id)
+  proof tree.the_root_has_the_most_trials(@tree)
   if not @tree.can_take(at, @tree.nodes[at].own.trials + 1) { fail :box_full(id) }
 
   @estimates.set_own(edit @tree, at, @tree.nodes[at].own.with_trial())
@@ -483,6 +519,24 @@ spec fn waits_at(search: Search, id: Int, values: List<F64>) -> Bool {
   search.waiting.get(id) is some(at) and identical(values, search.tree.nodes[at].region.center())
 }
 
+// The box that a trial came from, if it's waiting or canceled.
+spec fn unreported_box(search: Search, id: Int) -> Size? {
+  search.waiting.get(id) else search.canceled.get(id)
+}
+
+// This trial is waiting or canceled, and these values are the center of its box.
+spec fn has_values(search: Search, id: Int, values: List<F64>) -> Bool {
+  unreported_box(search, id) is some(at)
+    and identical(values, search.tree.nodes[at].region.center())
+}
+
+// This trial is canceled, and `look_ahead` lets its box have no more.
+spec fn has_lost_its_place(search: Search, id: Int) -> Bool {
+  search.options().look_ahead
+    and search.canceled.get(id) is some(at)
+    and is_full(search.tree.nodes[at])
+}
+
 // A box that doesn't exist yet has no trials.
 spec fn own_tally(search: Search, at: Int) -> Tally {
   search.tree.nodes.get(at)?.own else Tally.empty()
@@ -495,10 +549,12 @@ spec fn is_full(box: Node) -> Bool {
   box.region.can_be_halved() and box.own.trials >= box.required_results
 }
 
-// Apart from this one, the same trials are waiting, and each for the same box.
+// Apart from this one, the same trials are waiting or canceled, and each for the same box.
 spec fn has_the_same_other_trials(before: Search, after: Search, id: Int) -> Bool {
   every other: Int {
-    other == id or after.waiting.get(other) == before.waiting.get(other)
+    other == id
+      or (after.waiting.get(other) == before.waiting.get(other)
+        and after.canceled.get(other) == before.canceled.get(other))
   }
 }
 
