@@ -30,12 +30,13 @@ demo/main.stet tunes two settings, with eight trials out at a time.
 | `Search.new(ranges, options)` | Starts a search. A range includes both of its ends. |
 | `suggest()` | Starts a trial, and returns its id and a value for each range. It fails with `OutOfIds` after 2^56 suggestions. |
 | `report(id, reward)` | Gives a trial its reward. Any number may be out, and they may come back in any order. |
-| `cancel(id)` | Drops a trial whose reward will never come. If its values were to blame, report a poor reward instead. |
+| `cancel(id)` | Drops a trial whose reward is missing. If its values were to blame, report a poor reward instead. |
+| `reopen(id)` | Takes back a cancel, so that the trial waits again and can be reported. With `look_ahead`, it's refused if other trials have filled its box since. |
 | `waiting()` | Lists the trials that can still be reported, lowest id first, each with the id and the values that `suggest` gave. |
 | `best()` | Returns the best region so far, with its center, average and number of results, or none before the first result. |
 | `boxes()` | Lists every box, with its region, children, counts and required results. |
 | `held()` | With `look_ahead`, gives the number of held `trials`, and how many of those have `results`. |
-| `json.encode(search)`, `json.decode<Search>(text)` | Saves and restores a search, with its waiting trials and everything held. `bytes` works too. |
+| `json.encode(search)`, `json.decode<Search>(text)` | Saves and restores a search, with its waiting and canceled trials and everything held. `bytes` works too. |
 
 ## Options
 | Option | What to give |
@@ -88,11 +89,37 @@ Console.print("{search.held().results} results are still held")
 
 A box is **full** if it can be halved, and has as many trials of its own, waiting or reported, as it requires results. A suggestion passes through a full box into one of its halves, which is **planned** until the split. A trial in a planned box is **held**. You report, cancel and list it like any other, and its result steers later suggestions. But `boxes()` and `best()` leave it out until its box is real, which takes the required results of every box around it.
 
-- **One lost trial keeps results held** in all of the planned boxes inside its own, until it's canceled and its box is measured again. If that's the first box, it's everything else. Canceling alone isn't enough, and the box is only suggested again when it's the most promising.
+- **One lost trial keeps results held** in all of the planned boxes inside its own, until its box is measured. If that's the first box, it's everything else. Canceling alone isn't enough, and the box is only suggested again when it's the most promising. If the reward turns up, reopen the trial and report it.
 - **The first batch is spread over poor values too,** since there are no results to steer it. If a poor value is costly, start with a small batch.
-- If each trial is reported or canceled before the next is suggested, the option changes nothing.
+- If each trial is reported or canceled before the next is suggested, and none is reopened after that, the option changes nothing.
 
 Suggesting 100,000 trials and then reporting them took about 0.2 s, in each of five orders, even with a `noise` of 0. The time grows with the depth of the tree: it was 6 s in one that had already been halved over 1,000 times.
+
+## A late reward
+A report for a canceled trial is refused as already settled. If its reward turns up after all, reopen the trial first:
+
+```stet
+fn report_late(edit search: Search, id: Int, reward: F64) {
+  search.reopen(id) catch :box_full(_) {
+    Console.print("trial {id} has been replaced, so its reward isn't used")
+    return
+  }
+
+  search.report(id, reward)
+}
+```
+
+The trial waits again with the same id and values, and counts in the box that it came from as if it had been out all along. If that box is only planned, the trial is held. Reopening isn't a suggestion, so it uses no id and doesn't count in t.
+
+| `reopen` is refused as | If the trial |
+|-|-|
+| `unknown_trial` | was never suggested |
+| `already_settled` | has been reported, or was canceled in a save from a version without `reopen` |
+| `not_canceled` | is waiting, so just report it |
+| `box_full` | came from a box that other trials have filled since, with `look_ahead` on |
+
+- **With `look_ahead`, reopen before you suggest the next batch,** which may give the trial's place to another. No box may have more trials than it requires results. A trial that's refused for this stays canceled, and can be reopened if a cancel makes room in its box.
+- A search remembers every canceled trial until it's reopened, so each one adds a little to its memory and its saves.
 
 ## How it searches
 This is a form of hierarchical optimistic optimization (Bubeck, Munos, Stoltz and Szepesvári, "X-Armed Bandits", 2011). A box's average and counts include the boxes inside it.
@@ -121,10 +148,10 @@ These hold for every search, including one that was read from a file. laws.stet 
 - No call removes a box, or changes its position or its region. Every average is finite.
 
 **Looking ahead**
-- Every trial counts in exactly one box, real or planned. `boxes()` lists each real one once, with all of its own trials and results, and `held()` counts exactly those in the planned ones. With the option off, nothing is held.
+- Every trial that's waiting or reported counts in exactly one box, real or planned. `boxes()` lists each real one once, with all of its own trials and results, and `held()` counts exactly those in the planned ones. With the option off, nothing is held.
 - A planned box keeps its region, its trials and its results when it becomes real, and then stays real.
 - With the option on, no box that can be halved, real or planned, has more trials of its own than it requires results.
-- A saved form that lists planned boxes is refused if the option is off.
+- A saved form with a result or a waiting trial in a planned box is refused if the option is off.
 
 **The calls**
 
@@ -132,13 +159,16 @@ The box that a trial comes from may be a planned one.
 - `Search.new` accepts exactly those ranges and options that make sense: at least one range, finite ends in order, a finite `noise` of at least 0, a finite `steepness` above 0, and a `min_results` of at least 1.
 - Every suggestion is in the ranges, and is the center of a leaf, or with `look_ahead`, of the first box on its way that isn't full, real or planned. At no step on that way does the other half have a higher optimistic estimate, worked out afresh from the tree.
 - `suggest` adds exactly one trial, to that box. Its ids count up by one from 1, and go on from where they were in a search that's saved and read. It only fails once 2^56 ids have been given out.
-- A report is accepted exactly when its trial is waiting and its reward is finite. It adds one result to the box that the trial came from, and that trial can't be reported again.
-- A box's first reward becomes its own average, and a later one leaves that average between the reward and where it was. Every other box's own results and average stay exactly as they were, and `suggest` and `cancel` change none.
+- A report is accepted exactly when its trial is waiting and its reward is finite. It adds one result to the box that the trial came from, and that trial never waits again.
+- A box's first reward becomes its own average, and a later one leaves that average between the reward and where it was. Every other box's own results and average stay exactly as they were, and `suggest`, `cancel` and `reopen` change none.
 - A cancel is accepted exactly when its trial is waiting. It takes exactly one trial away, from the box that it came from.
-- Every other trial that was waiting goes on waiting, for the same box. A call that's refused changes nothing.
-- `waiting()` lists exactly the trials that can still be reported, once each and lowest id first. Each has the values that `suggest` gave it, whatever was suggested, reported or canceled since.
+- A reopen is accepted exactly when its trial is canceled, unless `look_ahead` is on and its box is full. It adds exactly one trial, to the box that it came from, and uses no id. A trial that was canceled before a save only counts as canceled here if the read restores it.
+- A cancel can always be taken back straight away. The same trials then wait or are canceled, each in the same box, and every box has the same trials, results and average of its own.
+- Every other trial that was waiting or canceled stays so, for the same box. A call that's refused changes nothing.
+- `waiting()` lists exactly the trials that can still be reported, once each and lowest id first. Each has the values that `suggest` gave it, whatever was suggested, reported, canceled or reopened since.
 - A search's saved form lists exactly its waiting ids, and exactly those wait in a search that's read from that form. That they have the same values afterward is only tested.
-- A report or a cancel is only refused as unknown if its id was never given out, and as settled if it was and no longer waits. A range that `Search.new` names as invalid is invalid.
+- The saved form also lists exactly the canceled ids. No other id can be reopened in a search that's read from it, and a form with one id as both canceled and waiting is refused. That they can all be reopened afterward, with the same values, is only tested.
+- A report, a cancel or a reopen is only refused as unknown if its id was never given out, and as settled if it was and no longer waits. A reopen is only refused as settled if the trial isn't canceled either, as not canceled if it's waiting, and as `box_full` if its box is full. A range that `Search.new` names as invalid is invalid.
 - There's a best region as soon as there's a result. It's one of the boxes, with that box's center, average and number of results. Its values are in the ranges.
 - If no box has `min_results` results of its own, the best region is the whole of the ranges. Otherwise it has that many, and isn't passed over. No other box that qualifies and isn't passed over has a higher pessimistic estimate, or is older and has the same.
 - With a `noise` of 0 and a `min_results` of 1, no box's own results have a higher average than the best region's own.
@@ -152,12 +182,13 @@ The box that a trial comes from may be a planned one.
 - They assume that Stet's own libraries work, including its JSON and bytes, and don't cover running out of memory.
 
 ## What's only tested
-- The formulas, the averages, and which side is halved. These are compared with a plain model, whose runs have late and canceled trials, large batches with `look_ahead`, fixed settings, sides too narrow to halve, and saves and restores. Ties have their own examples.
+- The formulas, the averages, and which side is halved. These are compared with a plain model, whose runs have late, canceled and reopened trials, large batches with `look_ahead`, fixed settings, sides too narrow to halve, and saves and restores. Ties have their own examples.
 - That with one trial at a time, `look_ahead` changes no suggestion, box or best region.
+- That canceling a trial and reopening it straight away changes no later suggestion, box or best region.
 - The order of the boxes that one report splits, and the time that a batch of 100,000 takes (test/batch.stet).
 - That with no noise, no values that were tried have earned more than the best ones, if the same values always earn the same and nothing is held. The proof speaks of boxes, and two very narrow ones can have the same center.
 - That it finds the peak of several known problems, with rewards that are late and out of order, and after lost trials have been canceled.
-- That a saved search is read back exactly, with the same values for each waiting trial and the same things held, and goes on as the original would. That's tried with extreme numbers, at the last id, with a million trials (test/million.stet), and on what the first version saved. Versions from before `look_ahead` can't read the bytes that this one saves, and can only be trusted with its JSON if the option is off.
-- That a damaged file is refused in the cases that NOTES.md lists, and that a change to its options or to a count never moves a trial to another region. Other damage can go unnoticed, such as a changed average, a waiting trial that names another box, or entries that were dropped or reordered.
+- That a saved search is read back exactly, with the same values for each waiting or canceled trial and the same things held, and goes on as the original would. That's tried with extreme numbers, at the last id, with a million trials (test/million.stet), and on what the first version saved. Versions from before `look_ahead` can't read the bytes that this one saves, and can only be trusted with its JSON if the option is off. Those from before `reopen` can't read its bytes either, and drop the canceled trials from its JSON.
+- That a damaged file is refused in the cases that NOTES.md lists, and that a change to its options or to a count never moves a trial to another region. Other damage can go unnoticed, such as a changed average, a waiting or canceled trial that names another box, or entries that were dropped or reordered.
 
 No rule is left to a check at run time, apart from the checks on what you pass in or read from a file.
