@@ -97,7 +97,11 @@ pub Search is StandIn {
       result is none
     }
 
-    claim if (old saved).is_holding() and not (old saved).options.look_ahead { result is none }
+    claim if (old saved).held is some(plan) and not (old saved).options.look_ahead {
+      result is none
+        or (plan.measured.size == 0
+          and every each in (old saved).waiting { each.box < plan.first_box })
+    }
 
     fresh = Search.new(saved.ranges, saved.options) catch _ { return none }
     var boxes = fresh.tree, real = fresh.real
