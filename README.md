@@ -33,7 +33,7 @@ demo/main.stet tunes two settings, with eight trials out at a time.
 | `cancel(id)` | Drops a trial whose reward is missing. If its values were to blame, report a poor reward instead. |
 | `reopen(id)` | Takes back a cancel, so that the trial waits again and can be reported. With `look_ahead`, it's refused if other trials have filled its box since. |
 | `waiting()` | Lists the trials that can still be reported, lowest id first, each with the id and the values that `suggest` gave. |
-| `best()` | Returns the best region so far, with its center, average and number of results, or none before the first result. |
+| `best()` | Returns the best region so far, with its center, average and number of results, or none until there's a result that isn't held. |
 | `boxes()` | Lists every box, with its region, children, counts and required results. |
 | `held()` | With `look_ahead`, gives the number of held `trials`, and how many of those have `results`. |
 | `json.encode(search)`, `json.decode<Search>(text)` | Saves and restores a search, with its waiting and canceled trials and everything held. `bytes` works too. |
@@ -139,47 +139,56 @@ The best region needn't hold the exact peak. Its `average` and `results` are of 
 It suits a handful of settings whose rewards don't drift over time. A million trials with a `noise` of a tenth of the `steepness` took under a second with two settings. With ten they took three seconds, made two million boxes, and had only narrowed each setting to a quarter or an eighth of its range. With a `noise` of 0 the tree gets much deeper, and a trial took up to 0.4 ms. `best()` looks at every box, and took 0.12 s for two million. `waiting()` took 0.6 s to list a million trials.
 
 ## What's proved
-These hold for every search, including one that was read from a file. laws.stet states those about the tree, zoom.stet those about the calls, and saving.stet those about the saved form. A box is a real one, unless it says otherwise.
+These hold for every search, including one that was read from a file, from the moment that it's read. They rely on some formulas that are only tested, which the next section lists. laws.stet states the rules of the tree, zoom.stet those of the calls, and saving.stet those of saving.
 
-**The tree**
+**The tree,** as `boxes()` lists it
 - Every point of the ranges is in exactly one leaf, and no other point is in any.
 - A box's trial count is its own trials plus those of its children, and so is its count of results.
 - No box is split before its required number of results has arrived, and that number is at least `min_results`. A box that has them has been split, if it can be halved.
 - No call removes a box, or changes its position or its region. Every average is finite.
 
 **Looking ahead**
-- Every trial that's waiting or reported counts in exactly one box, real or planned. `boxes()` lists each real one once, with all of its own trials and results, and `held()` counts exactly those in the planned ones. With the option off, nothing is held.
+- Every trial that's waiting or reported counts in exactly one box, real or planned.
+- `boxes()` lists each real box once, with all of its own trials and results. `held()` counts exactly those in the planned boxes. With the option off, nothing is held.
 - A planned box keeps its region, its trials and its results when it becomes real, and then stays real.
-- With the option on, no box that can be halved, real or planned, has more trials of its own than it requires results.
-- A saved form with a result or a waiting trial in a planned box is refused if the option is off.
+- With the option on, a box that can be halved never has more trials of its own than the number of results that it requires. That goes for planned boxes too.
 
-**The calls**
+**Starting a search**
+- `Search.new` succeeds exactly when it has at least one range, each with finite ends in order, a finite `noise` of at least 0, a finite `steepness` above 0, and a `min_results` of at least 1. If it blames a range, that range is invalid.
 
-The box that a trial comes from may be a planned one.
-- `Search.new` accepts exactly those ranges and options that make sense: at least one range, finite ends in order, a finite `noise` of at least 0, a finite `steepness` above 0, and a `min_results` of at least 1.
-- Every suggestion is in the ranges, and is the center of a leaf, or with `look_ahead`, of the first box on its way that isn't full, real or planned. At no step on that way does the other half have a higher optimistic estimate, worked out afresh from the tree.
-- `suggest` adds exactly one trial, to that box. Its ids count up by one from 1, and go on from where they were in a search that's saved and read. It only fails once 2^56 ids have been given out.
-- A report is accepted exactly when its trial is waiting and its reward is finite. It adds one result to the box that the trial came from, and that trial never waits again.
-- A box's first reward becomes its own average, and a later one leaves that average between the reward and where it was. Every other box's own results and average stay exactly as they were, and `suggest`, `cancel` and `reopen` change none.
-- A cancel is accepted exactly when its trial is waiting. It takes exactly one trial away, from the box that it came from.
-- A reopen is accepted exactly when its trial is canceled, unless `look_ahead` is on and its box is full. It adds exactly one trial, to the box that it came from, and uses no id. A trial that was canceled before a save only counts as canceled here if the read restores it.
-- A cancel can always be taken back straight away. The same trials then wait or are canceled, each in the same box, and every box has the same trials, results and average of its own.
-- Every other trial that was waiting or canceled stays so, for the same box. A call that's refused changes nothing.
-- `waiting()` lists exactly the trials that can still be reported, once each and lowest id first. Each has the values that `suggest` gave it, whatever was suggested, reported, canceled or reopened since.
-- A search's saved form lists exactly its waiting ids, and exactly those wait in a search that's read from that form. That they have the same values afterward is only tested.
-- The saved form also lists exactly the canceled ids. No other id can be reopened in a search that's read from it, and a form with one id as both canceled and waiting is refused. That they can all be reopened afterward, with the same values, is only tested.
-- A report, a cancel or a reopen is only refused as unknown if its id was never given out, and as settled if it was and no longer waits. A reopen is only refused as settled if the trial isn't canceled either, as not canceled if it's waiting, and as `box_full` if its box is full. A range that `Search.new` names as invalid is invalid.
-- There's a best region as soon as there's a result. It's one of the boxes, with that box's center, average and number of results. Its values are in the ranges.
-- If no box has `min_results` results of its own, the best region is the whole of the ranges. Otherwise it has that many, and isn't passed over. No other box that qualifies and isn't passed over has a higher pessimistic estimate, or is older and has the same.
+**Trials,** whether their boxes are real or planned
+- Every suggestion is in the ranges. It's the center of a leaf, or with `look_ahead`, of a box that isn't full. That it stops at the *first* such box on its way down is only tested.
+- On the way down, a suggestion never takes the half with the lower optimistic estimate, and the estimates that it compares are up to date.
+- `suggest` adds exactly one trial, to the box that it chose. Ids count up by one from 1, and it only fails once 2^56 have been given out.
+- A report is accepted exactly when its trial is waiting and its reward is finite. It adds one result to the trial's box, and that trial never waits again.
+- A box's own average starts at its first reward. Each later reward leaves it between that reward and where it was. Nothing else changes a box's own results or their average.
+- A cancel is accepted exactly when its trial is waiting. It takes one trial away from the trial's box.
+- A reopen is accepted exactly when its trial is canceled, unless `look_ahead` is on and its box is full. It adds one trial to the box that the trial came from, and uses no id.
+- A cancel can always be taken back straight away. Every trial is then as it was, and so are each box's own counts and average.
+- A call about one trial leaves every other trial waiting or canceled as it was, in the same box.
+- `waiting()` lists exactly the trials that can still be reported, once each and lowest id first. Each has the values that `suggest` gave it, even if it has been canceled and reopened.
+- A report, a cancel or a reopen that's refused changes nothing, and the reason that it gives is true.
+
+**The best region,** which leaves out planned boxes and held results
+- There's a best region exactly when there's a result that isn't held. So with `look_ahead`, there's none while the first box has no result, however many others have been reported.
+- It's one of the boxes, with that box's center, average and number of results. Its values are in the ranges.
+- It's the box that the four steps under "How it searches" choose.
 - With a `noise` of 0 and a `min_results` of 1, no box's own results have a higher average than the best region's own.
-- The package's code never panics. That includes turning any search into its saved form, and growing a search again from any saved form.
+
+**Saving**
+- A search that's saved and read goes on counting ids from where it was, and exactly the same ids are waiting.
+- A save lists exactly the canceled ids, and no other trial can be reopened straight after a read.
+- A file is refused if it has one id as both canceled and waiting, or if it has something held and `look_ahead` is off.
+
+**Panics**
+- The package's code never panics, even when it saves a search or reads a damaged one.
 
 ## Where the proofs stop
-- They take the formulas as they're written: a side's middle (and so whether it can be halved), a box's size, its score, its pessimistic estimate, the width of its interval and its required results. A slip in one could leave every claim true.
-- For a full box with no results in it, they take the estimate to be set by comparing allowances, since every score there borrows the same average. That this equals comparing the scores is only tested, and rounding could tell them apart if there's noise.
-- They don't say how far a reward moves an average, or how a box's average combines those of the boxes inside it.
-- They say that a search which is read keeps the rules, its count of ids and its waiting ids, but not that a saved search is accepted, or is otherwise the same search again.
-- They assume that Stet's own libraries work, including its JSON and bytes, and don't cover running out of memory.
+- **Reading a save.** It's only tested that a save is accepted at all, and that it gives back the same boxes and results, the same values for each trial, and every canceled trial.
+- **Formulas.** The proofs take these as they're written, so a slip in one could leave every rule above true: a side's middle (and so whether it can be halved), a box's center, size, score, pessimistic estimate and required results, and the width of its interval.
+- **Averages.** They don't say how far a reward moves an average, or how a box's average combines those of the boxes inside it.
+- **Near ties.** In a full box with no results, every score borrows the same average, so the search and the proofs compare only the allowances. That this picks the same score is only tested, and with noise, rounding could make it differ.
+- **Stet itself.** They assume that Stet's own libraries work, including its JSON and bytes, and don't cover running out of memory.
 
 ## What's only tested
 - The formulas, the averages, and which side is halved. These are compared with a plain model, whose runs have late, canceled and reopened trials, large batches with `look_ahead`, fixed settings, sides too narrow to halve, and saves and restores. Ties have their own examples.
