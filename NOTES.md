@@ -38,7 +38,7 @@ A box is a real one here, unless it's called planned.
 - A reward that arrives after its box was split stays with that box, and doesn't go to a child.
 - A trial counts from its suggestion, and becomes a result when it's reported. Only results let a box split.
 - A box requires enough results for two standard errors to fit in its allowance for size, and never fewer than `min_results`.
-- Values that never get a reward go on being suggested, or with `look_ahead` on, those around them do. It's for the user to report a poor reward for them.
+- Values that never get a reward go on being suggested, or with `look_ahead` on, those around them do. It's for the user to report a reward for them, by README.md's rule for values that fail.
 - A trial waits until it's reported or canceled, and never times out. A reward that isn't finite is refused, and its trial goes on waiting.
 - A canceled trial leaves every box's counts until it's reopened, but still counts as a suggestion in t.
 - A saved search is refused if its ranges or options are invalid, it has more trials than suggestions, it lists a box or an id twice, it names a box that doesn't exist or an id that wasn't given out, or a box that it lists as measured has no results or an average that isn't finite.

@@ -30,7 +30,7 @@ demo/main.stet tunes two settings, with eight trials out at a time.
 | `Search.new(ranges, options)` | Starts a search. A range includes both of its ends. |
 | `suggest()` | Starts a trial, and returns its id and a value for each range. It fails with `OutOfIds` after 2^56 suggestions. |
 | `report(id, reward)` | Gives a trial its reward. Any number may be out, and they may come back in any order. |
-| `cancel(id)` | Drops a trial whose reward is missing. If its values were to blame, report a poor reward instead. |
+| `cancel(id)` | Drops a trial whose reward is missing. If its values were to blame, see "Values that fail" instead. |
 | `reopen(id)` | Takes back a cancel, so that the trial waits again and can be reported. With `look_ahead`, it's refused if other trials have filled its box since. |
 | `waiting()` | Lists the trials that can still be reported, lowest id first, each with the id and the values that `suggest` gave. |
 | `best()` | Returns the best region so far, with its center, average and number of results, or none until there's a result that isn't held. |
@@ -48,10 +48,15 @@ demo/main.stet tunes two settings, with eight trials out at a time.
 
 If you're unsure, guess high. Too much `noise` or `steepness` costs extra trials, but too little can settle on the wrong peak. To minimize, negate the reward. For a setting that spans orders of magnitude, search its logarithm.
 
+## Values that fail
+**Report about the worst that working values earn, and count the drop as a slope.** A reward that's far lower drags down the average of every box around it, and can hide a peak in one of them. If the peak may be near failing values, narrow the ranges to leave them out, or make `steepness` at least the drop divided by that distance, as a share of the range.
+
+Say that the range is 0 to 1, and the peak earns 1 at 0.3. If values below 0.2 fail, a `steepness` of 1 finds the peak when they're reported as 0, and misses it when they're reported as -100. If values below 0.26 fail, it misses the peak even with 0. That's a drop of 1 over a distance of 0.04, and a `steepness` of 25 finds it.
+
 ## Trials that are out
 **Report or cancel every trial.** One that's left waiting goes on counting as if it had been measured, and never times out.
 - Many waiting trials can hide the peak. They make a box's average look certain, so one unlucky reward can keep the search away until they're reported or canceled.
-- Values whose rewards never come, or whose trials are always canceled, end up drawing nearly every trial. Report a poor reward for those.
+- Values whose rewards never come, or whose trials are always canceled, end up drawing nearly every trial. Report those as "Values that fail" says.
 - Save the search after `suggest` and before the trial starts. An older save gives the same ids out again, so a reward from before a crash could count for other values.
 
 After a restart, `waiting()` says which trials were out. Report those whose rewards you can still get, and cancel the rest:
@@ -196,7 +201,7 @@ These hold for every search, including one that was read from a file, from the m
 - That canceling a trial and reopening it straight away changes no later suggestion, box or best region.
 - The order of the boxes that one report splits, and the time that a batch of 100,000 takes (test/batch.stet).
 - That with no noise, no values that were tried have earned more than the best ones, if the same values always earn the same and nothing is held. The proof speaks of boxes, and two very narrow ones can have the same center.
-- That it finds the peak of several known problems, with rewards that are late and out of order, and after lost trials have been canceled.
+- That it finds the peak of several known problems, with rewards that are late and out of order, and after lost trials have been canceled. The rule for values that fail is tried with one setting and no noise.
 - That a saved search is read back exactly, with the same values for each waiting or canceled trial and the same things held, and goes on as the original would. That's tried with extreme numbers, at the last id, with a million trials (test/million.stet), and on what the first version saved. Versions from before `look_ahead` can't read the bytes that this one saves, and can only be trusted with its JSON if the option is off. Those from before `reopen` can't read its bytes either, and drop the canceled trials from its JSON.
 - That a damaged file is refused in the cases that NOTES.md lists, and that a change to its options or to a count never moves a trial to another region. Other damage can go unnoticed, such as a changed average, a waiting or canceled trial that names another box, or entries that were dropped or reordered.
 

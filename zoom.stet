@@ -284,7 +284,8 @@ pub fn Search.report(edit self, id: Int, reward: F64) fails TrialError {
 }
 
 // Gives up on a trial, which no longer counts unless it's reopened. Its values may well be
-// suggested again, so if they were to blame, report a poor reward instead.
+// suggested again, so if they were to blame, report about the worst that working values earn
+// instead, and count the drop in `steepness`.
 pub fn Search.cancel(edit self, id: Int) fails TrialError {
   claim succeeds == (old self).is_waiting_for(id)
   claim if fails :unknown_trial(_) { not was_suggested(self, id) }

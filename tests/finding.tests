@@ -137,3 +137,41 @@ test "it copes with rewards that are only wins and losses" {
 
   expect best_values(search)[0].is_near(0.3, 0.07)
 }
+
+// The best value after 2,000 trials. The peak is 1 at 0.3, and values below `edge` fail.
+fn best_with_failures(range: Range, edge: F64, failure: F64, steepness: F64) -> F64 {
+  var search = Search.new([range], Options { noise: 0.0, steepness })
+  _ = run(edit search, 2000, 1, 0, values => {
+    if values[0] < edge { failure } else { 1.0 - (values[0] - 0.3).abs() }
+  })
+
+  best_values(search)[0]
+}
+
+test "a reward for failures hides the peak if it's far below what working values earn" {
+  expect best_with_failures(unit, edge: 0.2, failure: -100.0, steepness: 1.0) == 0.25
+  expect best_with_failures(unit, edge: 0.2, failure: 0.0, steepness: 1.0).is_near(0.3, 0.001)
+}
+
+test "a peak near failing values needs their drop to count as a slope, or narrower ranges" {
+  expect best_with_failures(unit, edge: 0.26, failure: 0.0, steepness: 1.0) == 0.5
+  expect best_with_failures(unit, edge: 0.26, failure: 0.0, steepness: 25.0).is_near(0.3, 0.001)
+  working = Range { low: 0.26, high: 1.0 }
+  expect best_with_failures(working, edge: 0.26, failure: 0.0, steepness: 1.0).is_near(0.3, 0.001)
+}
+
+// This is README.md's rule, wherever the peak and the failing values are.
+test "it finds the peak if steepness is the drop to failing values divided by their distance" (
+  seed: u32,
+) {
+  var rng = random.new(seed)
+  peak = rng.float()
+  distance = 0.02 + 0.3 * rng.float()
+  side = if rng.chance(0.5) { 1.0 } else { -1.0 }
+  var search = Search.new([unit], Options { noise: 0.0, steepness: 1.0 / distance })
+  _ = run(edit search, 2000, 1, 0, values => {
+    if side * (values[0] - peak) > distance { 0.0 } else { 1.0 - (values[0] - peak).abs() }
+  })
+
+  expect best_values(search)[0].is_near(peak, 0.001)
+}
