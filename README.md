@@ -48,6 +48,8 @@ demo/main.stet tunes two settings, with eight trials out at a time.
 
 If you're unsure, guess high. Too much `noise` or `steepness` costs extra trials, but too little can settle on the wrong peak. To minimize, negate the reward. For a setting that spans orders of magnitude, search its logarithm.
 
+**For rare wins or rare large rewards, such as money spent, use a `min_results` of 30 or more.** Otherwise one lucky reward can become the best region, even with the true `noise` and after thousands of trials. Look at the best region's number of `results` before you trust its `average`.
+
 ## Values that fail
 **Report about the worst that working values earn, and count the drop as a slope.** A reward that's far lower drags down the average of every box around it, and can hide a peak in one of them. If the peak may be near failing values, narrow the ranges to leave them out, or make `steepness` at least the drop divided by that distance, as a share of the range.
 

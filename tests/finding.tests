@@ -175,3 +175,28 @@ test "it finds the peak if steepness is the drop to failing values divided by th
 
   expect best_values(search)[0].is_near(peak, 0.001)
 }
+
+// Every reward is 1, until the first trial at 0.75 earns 12. Returns that trial's id.
+fn run_until_a_lucky_reward(edit search: Search) -> Int {
+  loop {
+    trial = search.suggest()
+    is_lucky = trial.values == [0.75]
+    search.report(trial.id, if is_lucky { 12.0 } else { 1.0 })
+    if is_lucky { return trial.id }
+  }
+}
+
+test "one lucky reward can be the best region, and its number of results shows that" {
+  var search = Search.new([unit], Options { noise: 1.32, steepness: 1.0 })
+  expect run_until_a_lucky_reward(edit search) == 9
+  expect search.best() is some(best)
+    and (best.values[0], best.average, best.results) == (0.75, 12.0, 1)
+}
+
+test "a min_results of 30 keeps one lucky reward from being the best region" {
+  var search = Search.new([unit], Options { noise: 1.32, steepness: 1.0, min_results: 30 })
+  expect run_until_a_lucky_reward(edit search) == 32
+  expect search.best() is some(best)
+    and (best.values[0], best.results) == (0.5, 32)
+    and best.average.is_near(1.34375, 1e-12)
+}
