@@ -21,6 +21,7 @@ A box is a real one here, unless it's called planned.
 13. If each trial is reported or canceled before the next is suggested, `look_ahead` changes no suggestion, box or best region. A trial that's reopened has been out all along, so its cancel doesn't count here.
 14. Canceling a trial and reopening it straight away changes no later answer.
 15. A reopened trial has the values that were suggested for it, and a trial that has been reported never waits again.
+16. A save that has a seal never opens with its results under other ranges because a range was edited.
 
 ## Other rules
 - Trial ids count up from 1, and a search never reuses one. An id means something only to the search that gave it out.
@@ -43,7 +44,8 @@ A box is a real one here, unless it's called planned.
 - A canceled trial leaves every box's counts until it's reopened, but still counts as a suggestion in t.
 - A saved search is refused if its ranges or options are invalid, it has more trials than suggestions, it lists a box or an id twice, it names a box that doesn't exist or an id that wasn't given out, or a box that it lists as measured has no results or an average that isn't finite.
 - It's also refused if a box that was split has too few results for its options, and that would move a result or a waiting trial to another region.
-- A saved search has no checksum.
+- Every new save has a seal, which spells out its ranges in letters, and it's refused if they no longer match. That covers adding, dropping and reordering ranges, but not the sign of a zero, or how a number is written.
+- Nothing else in a save is sealed, and one whose seal has been deleted is read as an older save.
 
 ## Looking ahead
 - `look_ahead` is off unless I say, and in a search that was saved before there was such an option.

@@ -74,6 +74,8 @@ for trial in search.waiting() {
 }
 ```
 
+**Other ranges need a new search.** A save is refused if an end of any range has been changed, since its results would move to values that were never tried. Older saves have no such check, until they've been read and saved again.
+
 ## A day's batch
 Without `look_ahead`, a batch only tries the centers of the leaves that there are, so the tree grows one level for each batch. With it, a batch goes as deep as its size allows:
 
@@ -185,6 +187,7 @@ These hold for every search, including one that was read from a file, from the m
 **Saving**
 - A search that's saved and read goes on counting ids from where it was, and exactly the same ids are waiting.
 - A save lists exactly the canceled ids, and no other trial can be reopened straight after a read.
+- A new save is sealed with its ranges. Whatever else is changed in it, if its seal is left alone then it opens with those ranges or not at all.
 - A file is refused if it has one id as both canceled and waiting, or if it has something held and `look_ahead` is off.
 
 **Panics**
@@ -204,7 +207,8 @@ These hold for every search, including one that was read from a file, from the m
 - The order of the boxes that one report splits, and the time that a batch of 100,000 takes (test/batch.stet).
 - That with no noise, no values that were tried have earned more than the best ones, if the same values always earn the same and nothing is held. The proof speaks of boxes, and two very narrow ones can have the same center.
 - That it finds the peak of several known problems, with rewards that are late and out of order, and after lost trials have been canceled. The rule for values that fail is tried with one setting and no noise.
-- That a saved search is read back exactly, with the same values for each waiting or canceled trial and the same things held, and goes on as the original would. That's tried with extreme numbers, at the last id, with a million trials (test/million.stet), and on what the first version saved. Versions from before `look_ahead` can't read the bytes that this one saves, and can only be trusted with its JSON if the option is off. Those from before `reopen` can't read its bytes either, and drop the canceled trials from its JSON.
+- That a saved search is read back exactly, with the same values for each waiting or canceled trial and the same things held, and goes on as the original would. That's tried with extreme numbers, at the last id, with a million trials (test/million.stet), and on what the first version saved. Versions from before `look_ahead` can't read the bytes that this one saves, and can only be trusted with its JSON if the option is off. Those from before `reopen` can't read its bytes either, and drop the canceled trials from its JSON. Those from before the check on ranges can't read its bytes, and skip that check in its JSON.
+- That replacing a number throughout a save, in either form, doesn't get other ranges past its seal, and that JSON that's only laid out afresh still opens.
 - That a damaged file is refused in the cases that NOTES.md lists, and that a change to its options or to a count never moves a trial to another region. Other damage can go unnoticed, such as a changed average, a waiting or canceled trial that names another box, or entries that were dropped or reordered.
 
 No rule is left to a check at run time, apart from the checks on what you pass in or read from a file.

@@ -8,6 +8,7 @@ part of zoom
 
 import bytes { Bytes }
 import json { Json }
+import ./seal
 
 pub data Saved {
   ranges: List<Range>,
@@ -21,9 +22,11 @@ pub data Saved {
   // This is none unless something is held, or would be if a trial were reopened.
   held: SavedPlan? = none,
   canceled: List<Canceled> = [],
+  // The ranges as they were saved. Older saves have none.
+  seal: seal.Seal? = none,
 }
 
-// A search with no canceled trials has the same JSON as before they were saved.
+// A search with no canceled trials has no list of them, as before they were saved.
 pub Saved is Json { omits_defaults = true }
 
 // The planned boxes. Their numbers go on from the real boxes' positions.
@@ -47,6 +50,7 @@ pub Search is StandIn {
     // Every search can be saved.
     claim never panics
     claim result.suggested == @suggested
+    claim result.seal == seal.of_ranges(@ranges)
     claim has_these_waiting(self, result.waiting)
     claim every id: Int { @canceled.has(id) == is_listed(id, result.canceled) }
 
@@ -81,6 +85,7 @@ pub Search is StandIn {
       waiting,
       held,
       canceled,
+      seal: seal.of_ranges(@ranges),
     }
   }
 
@@ -93,6 +98,10 @@ pub Search is StandIn {
       every id, _ in search.canceled { is_listed(id, (old saved).canceled) }
     }
 
+    claim if result is some(search) and (old saved).seal is some(sealed) {
+      sealed == seal.of_ranges(search.ranges)
+    }
+
     claim if any each in (old saved).waiting { is_listed(each.id, (old saved).canceled) } {
       result is none
     }
@@ -103,6 +112,7 @@ pub Search is StandIn {
           and every each in (old saved).waiting { each.box < plan.first_box })
     }
 
+    if saved.seal is some(sealed) and sealed != seal.of_ranges(saved.ranges) { return none }
     fresh = Search.new(saved.ranges, saved.options) catch _ { return none }
     var boxes = fresh.tree, real = fresh.real
     if not regrow(edit boxes, edit real, saved.measured, saved.suggested) { return none }
@@ -300,4 +310,14 @@ spec fn has_these_waiting(search: Search, listed: [Waiting]) -> Bool {
 
 spec fn is_listed(id: Int, canceled: [Canceled]) -> Bool {
   any each in canceled { each.id == id }
+}
+
+// Whatever else is changed in a file, if it keeps its seal then it only opens with the same ranges.
+pub proof fn a_save_opens_with_no_other_ranges(search: Search, file: Saved) {
+  require file.seal == search.stand_in().seal
+  claim if Search.from_stand_in(file) is some(opened) { opened.ranges == search.ranges }
+
+  if Search.from_stand_in(file) is some(opened) {
+    seal.fits_only_its_ranges(opened.ranges, search.ranges)
+  }
 }

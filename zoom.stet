@@ -93,6 +93,7 @@ pub type Search {
   claim every point: List<F64> {
     @tree.nodes[0].region.contains(point) == is_in_ranges(point, @ranges)
   }
+  claim every range in @ranges { range.is_valid() }
   claim @tree.nodes[0].total.trials + @canceled.size <= @suggested <= last_id
   claim @estimates.are_current(@tree)
   claim keeps_up(@real, @tree)

@@ -58,6 +58,11 @@ test "a save still opens if its JSON is only laid out afresh" {
   expect restored.suggest() == search.suggest()
 }
 
+test "a save still opens if laying it out drops the sign of a zero" {
+  text = json.encode(search_after(3, [Range { low: -0.0, high: 1.0 }]))
+  expect read_edited(text, `"low":-0`, `"low":0`) is not none
+}
+
 type Finite = F64 where it.is_finite()
 type Ends = List<(Finite, Finite)> where 1 <= it.size <= 3
 

@@ -4,6 +4,7 @@ import bytes
 import json
 import random
 import zoom { Held, Options, Range, Search, Suggestion }
+import ./helpers { older_json }
 
 const unit = Range { low: 0.0, high: 1.0 }
 const exact = Options { noise: 0.0, steepness: 1.0, look_ahead: true }
@@ -153,9 +154,13 @@ test "the option can only be edited to on if no box has more trials than it requ
 test "a trial can't be held in a box that the ranges don't have" {
   search = if each(true, false) { with_seven_out() } else { with_one_canceled() }
 
+  // Only an older save gets this far with other ranges.
+  text = older_json(search)
+  expect json.try_decode<Search>(text.replace(`"high":1`, `"high":2`))?.held() == search.held()
+
   // The first has no halves, and the second has halves but no quarters.
-  expect read_edited(search, `"high":1`, each(`"high":0`, `"high":1e-323`)) is none
-  expect read_edited(search, `"high":1`, `"high":2`)?.held() == search.held()
+  too_narrow = each(`"high":0`, `"high":1e-323`)
+  expect json.try_decode<Search>(text.replace(`"high":1`, too_narrow)) is none
 }
 
 test "a planned box takes as many trials as it will require results" {

@@ -5,6 +5,7 @@ import codec
 import json
 import random
 import zoom { Held, Options, Range, Search, Suggestion }
+import ./helpers { older_json }
 
 const unit = Range { low: 0.0, high: 1.0 }
 const exact = Options { noise: 0.0, steepness: 1.0, look_ahead: true }
@@ -186,9 +187,23 @@ const canceled_bytes = "87c60d611a742514688d830fa072e80360a202f40ed85d01020203a1
   + "83611a0c787eed600143000102a102f40ed85d0001"
 
 test "a search that was saved with canceled trials is read as it was" {
-  expect json.encode(with_two_canceled()) == canceled_json
-  expect codec.hex(bytes.encode(with_two_canceled())) == canceled_bytes
+  expect older_json(with_two_canceled()) == canceled_json
   expect_the_third_is_reopened(read_sample(canceled_json, canceled_bytes))
+}
+
+// The same search, as it's saved today.
+const sealed_json =
+  canceled_json.trim_suffix("}") + `,"seal":[["aaaaaaaaaaaaaaaa","dppaaaaaaaaaaaaa"]]}`
+
+const sealed_bytes = "88c60df00e611a742514688d830fa072e803616250616161616161616161616161616161"
+  + "61506470706161616161616161616161616160a202f40ed85d01020203a102d0252084e20000000000000000"
+  + "e2000000000000f03f84e9749586acacc2d001e2000000000000000001e2000000000000f03f83611a0c787e"
+  + "ed600143000102a102f40ed85d0001"
+
+test "a search that was saved with a seal is read as it was" {
+  expect json.encode(with_two_canceled()) == sealed_json
+  expect codec.hex(bytes.encode(with_two_canceled())) == sealed_bytes
+  expect_the_third_is_reopened(read_sample(sealed_json, sealed_bytes))
 }
 
 test "a file with invalid canceled trials is refused" {

@@ -3,6 +3,7 @@ import codec
 import json
 import random
 import zoom { Held, Options, OutOfIds, Range, Search, Suggestion }
+import ./helpers { older_json }
 
 // The root and its upper half have been split, and trial 2 is still out in the lower half.
 const saved = `{"ranges":[{"low":0,"high":8}],`
@@ -15,7 +16,7 @@ test "the saved form stays as it is" {
   search.report(search.suggest().id, 0.25)
   _ = search.suggest()
   search.report(search.suggest().id, 0.5)
-  expect json.encode(search) == saved
+  expect older_json(search) == saved
 }
 
 test "a trial that was out can be reported after a restart" {
@@ -86,9 +87,9 @@ test "a search that the first version saved is read as it was" {
     ([2.0, 3.0, 0.5], 0, none),
   ]
 
-  // It's written as it was but for the new option, so the first version can still read the JSON.
+  // It's written as it was but for the new fields, so the first version can still read the JSON.
   expect not search.options().look_ahead
-  expect json.encode(search).replace(`,"look_ahead":false`, "") == first_json
+  expect older_json(search).replace(`,"look_ahead":false`, "") == first_json
   expect search.is_waiting_for(2) and search.is_waiting_for(9)
   expect search.waiting() == [
     Suggestion { id: 2, values: [4.0, 3.0, 0.0] },
@@ -119,9 +120,9 @@ test "a search that was saved with something held is read as it was" {
   }
 
   // Bytes name every field, so they now have an empty list of canceled trials too.
-  expect json.encode(search) == held_json
+  expect older_json(search) == held_json
   expect bytes.try_decode<Search>(bytes.encode(search)) is some(again)
-    and json.encode(again) == held_json
+    and older_json(again) == held_json
   expect search.boxes().size == 3 and search.held() == Held { trials: 2, results: 1 }
   expect search.waiting().map(trial => trial.values[0]) == [2.0, 6.0, 5.0]
 
