@@ -1,7 +1,7 @@
 # Notes
 
 ## Open questions
-Should a late reward count if its box has been filled again? With `look_ahead` on, a later trial can take the place of a canceled one. Reopening the first would then give the box more trials than it requires, which breaks rule 12. The ticket for `reopen` doesn't name that rule, so it's kept: that one reopen is refused as `box_full`, and its reward is still wasted. To take it, rule 12 would have to leave out reopened trials.
+None.
 
 ## Rules that always hold
 A box is a real one here, unless it's called planned.
