@@ -12,7 +12,7 @@ A box is a real one here, unless it's called planned.
 4. Every suggestion lies in my ranges.
 5. A reward counts once, for the box that it was suggested from, however late it comes. A report that's refused changes nothing.
 6. Each trial goes where the optimistic estimate is highest. Planned boxes count in that just as real ones do.
-7. Every search can be saved, and what's read back goes on as the original would.
+7. Every search can be saved, and what's read back goes on as the original would. One that an older version saved opens with the same boxes, results, and waiting and canceled trials, however deep it is.
 8. The best region is never one that's passed over, and has at least `min_results` results of its own whenever any box has.
 9. With a `noise` of 0 and a `min_results` of 1, no values that were tried have a higher average reward than the ones that `best` names. This leaves out what's held, and assumes that the same values always earn the same reward.
 10. `waiting()` lists exactly the trials that can still be reported, once each, with the values that were suggested for them, also after a save and a read.
@@ -29,7 +29,8 @@ A box is a real one here, unless it's called planned.
 - A range may be a single value, which fixes that setting. A search needs at least one range.
 - A value on a cut belongs to the upper half.
 - Of two sides that are equally wide, the earlier setting's is halved.
-- A box with no floating-point number left between its ends, on any side, stays a leaf and has size 0.
+- A side that has been halved 64 times still has its middle as its center. One with no number between its ends has its low end.
+- A save from before the limit of 64 halvings takes it on, unless it's already deeper. That counts planned boxes too, if they were saved. A deeper search never takes it on, however often it's saved and read.
 - A box with no trials has an infinite score. One with trials but no results is scored on the average of the nearest box around it that has one, or else on 0.
 - Waiting trials lower the uncertainty in a box's score, which spreads a batch out. They don't lower it for the best region, though like every suggestion they count in t.
 - Of two children with equal estimates, the one with fewer trials is chosen, and then the lower half.
@@ -58,7 +59,7 @@ A box is a real one here, unless it's called planned.
 - When a box is split, its halves keep their trials and results. A half that has its required results is split in the same report, with all of the lower half done before the upper.
 - A saved search is refused if it has something held with the option off, or held in a box that its ranges can't have.
 - It's also refused if it breaks rule 12, as when the option was edited to on, or if it has something held and its options no longer give it the same real boxes.
-- Suggesting 100,000 trials and then reporting them, in any order, takes seconds at most, even with a `noise` of 0.
+- Suggesting 100,000 trials and then reporting them, in any order, takes seconds at most, even with a `noise` of 0. That isn't promised of a search that's past the limit of 64 halvings.
 
 ## Reopening
 - `reopen` takes back a cancel. The trial waits again under its id, and counts in the box that it came from, or as held if that's only planned. It uses no id, and doesn't count in t.

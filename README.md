@@ -136,6 +136,7 @@ This is a form of hierarchical optimistic optimization (Bubeck, Munos, Stoltz an
 - **Its score** is its average, plus `steepness × size`, plus `noise × sqrt(2 ln t / trials)`. The size is its widest side, as a share of that setting's range, and t is the next power of two above the number of suggestions.
 - **Its optimistic estimate** is that score, or the higher of its children's estimates if that's less. A suggestion follows the higher estimate down to a leaf, and is that leaf's center. With `look_ahead` it stops at the first box that isn't full, whose estimate is just its score, and planned boxes count as real ones do.
 - **It's halved** across its widest side once it has `(2 × noise / (steepness × size))²` results of its own, and at least `min_results`.
+- **A side is too narrow to halve** once it has been halved 64 times, to 2^-64 of its range, or has no number left between its ends. A box whose sides are all that narrow stays a leaf, and its size is 0. A search that was already deeper when an older version saved it keeps its boxes, and goes on with no limit of 64. A region's `depth` says which kind it's from.
 
 `best()` chooses among the boxes like this:
 1. A box **qualifies** once it has `min_results` results of its own. Until one does, the best region is the whole of the ranges.
@@ -154,6 +155,7 @@ These hold for every search, including one that was read from a file, from the m
 - Every point of the ranges is in exactly one leaf, and no other point is in any.
 - A box's trial count is its own trials plus those of its children, and so is its count of results.
 - No box is split before its required number of results has arrived, and that number is at least `min_results`. A box that has them has been split, if it can be halved.
+- No side of a box, real or planned, is halved more than 64 times, in a search that `Search.new` started. A save and a read keep that limit. That an older save takes it on, unless it's already deeper, is only tested.
 - No call removes a box, or changes its position or its region. Every average is finite.
 
 **Looking ahead**
@@ -205,9 +207,11 @@ These hold for every search, including one that was read from a file, from the m
 - That with one trial at a time, `look_ahead` changes no suggestion, box or best region.
 - That canceling a trial and reopening it straight away changes no later suggestion, box or best region.
 - The order of the boxes that one report splits, and the time that a batch of 100,000 takes (test/batch.stet).
+- That a batch or a read takes at most twice as long with the peak at 0 as at 0.3, in the searches of test/deep_batch.stet and test/deep_read.stet.
+- That an older save keeps its boxes and trials, on either side of the limit of 64 halvings.
 - That with no noise, no values that were tried have earned more than the best ones, if the same values always earn the same and nothing is held. The proof speaks of boxes, and two very narrow ones can have the same center.
 - That it finds the peak of several known problems, with rewards that are late and out of order, and after lost trials have been canceled. The rule for values that fail is tried with one setting and no noise.
-- That a saved search is read back exactly, with the same values for each waiting or canceled trial and the same things held, and goes on as the original would. That's tried with extreme numbers, at the last id, with a million trials (test/million.stet), and on what the first version saved. Versions from before `look_ahead` can't read the bytes that this one saves, and can only be trusted with its JSON if the option is off. Those from before `reopen` can't read its bytes either, and drop the canceled trials from its JSON. Those from before the check on ranges can't read its bytes, and skip that check in its JSON.
+- That a saved search is read back exactly, with the same values for each waiting or canceled trial and the same things held, and goes on as the original would. That's tried with extreme numbers, at the last id, with a million trials (test/million.stet), and on what the first version saved. Versions from before `look_ahead` can't read the bytes that this one saves, and can only be trusted with its JSON if the option is off. Those from before `reopen` can't read its bytes either, and drop the canceled trials from its JSON. Those from before the check on ranges can't read its bytes, and skip that check in its JSON, which they may refuse or grow further if it has reached the limit of 64 halvings.
 - That replacing a number throughout a save, in either form, doesn't get other ranges past its seal, and that JSON that's only laid out afresh still opens.
 - That a damaged file is refused in the cases that NOTES.md lists, and that a change to its options or to a count never moves a trial to another region. Other damage can go unnoticed, such as a changed average, a waiting or canceled trial that names another box, or entries that were dropped or reordered.
 

@@ -55,6 +55,19 @@ pub proof fn no_box_is_split_late(search: Search) {
   }
 }
 
+// The first claim takes in the planned boxes.
+pub proof fn no_side_is_halved_past_the_limit(search: Search) {
+  require search.depth() is :limited
+
+  claim every box in search.tree.nodes {
+    every span in box.region.spans { span.halvings <= 64 }
+  }
+
+  claim every box in search.boxes() {
+    every span in box.region.spans { span.halvings <= 64 }
+  }
+}
+
 // So a trial that isn't held counts in exactly one of the boxes, whose center is the one it tried.
 pub proof fn each_real_box_is_listed_once(search: Search) {
   spec boxes = search.boxes()

@@ -5,6 +5,14 @@ pub data Range { low: F64, high: F64 }
 
 pub fn Range.is_valid(self) -> Bool { @low.is_finite() and @high.is_finite() and @low <= @high }
 
+// Every call takes time in proportion to the tree's depth, and near 0 there are enough numbers to
+// halve a side over 1,000 times.
+internal const most_halvings = 64
+
+// Whether sides stop at `most_halvings`. They do, unless the search was deeper than that before
+// there was a limit.
+pub type Depth = limited | unlimited
+
 // One side of a region. It has its low end, but has its high end only at the top of the setting's
 // range, so that neighbors share no value.
 pub type Span {
@@ -29,6 +37,10 @@ fn Span.halfway(self) -> F64? {
   if @low < middle < @high { middle } else { none }
 }
 
+fn Span.can_be_halved(self, depth: Depth) -> Bool {
+  (@halvings < most_halvings or depth is :unlimited) and @halfway() is not none
+}
+
 fn Span.center(self) -> F64 {
   claim @contains(result)
 
@@ -36,14 +48,15 @@ fn Span.center(self) -> F64 {
 }
 
 // A box of settings, with one span for each.
-pub type Region { pub readonly spans: List<Span> }
+pub type Region { pub readonly spans: List<Span>, pub readonly depth: Depth }
+  claim @depth is :unlimited or every span in @spans { span.halvings <= most_halvings }
 
 // Whether a point has one value for each range, and each value is in its range.
 pub spec fn is_in_ranges(point: [F64], ranges: [Range]) -> Bool {
   point.size == ranges.size and every i, range in ranges { range.low <= point[i] <= range.high }
 }
 
-internal fn Region.of_ranges(ranges: [Range]) -> Region {
+internal fn Region.of_ranges(ranges: [Range], depth: Depth = :limited) -> Region {
   proved require every range in ranges { range.is_valid() }
   claim every point: List<F64> { result.contains(point) == is_in_ranges(point, ranges) }
 
@@ -52,7 +65,7 @@ internal fn Region.of_ranges(ranges: [Range]) -> Region {
     spans.push(Span { low: range.low, high: range.high, includes_high: true, halvings: 0 })
   }
 
-  Region { spans }
+  Region { spans, depth }
 }
 
 pub fn Region.contains(self, point: [F64]) -> Bool {
@@ -68,12 +81,12 @@ pub fn Region.center(self) -> List<F64> {
 // Returns the setting that has been halved least, among those that still can be. The first one
 // wins a tie.
 fn Region.widest_setting(self) -> Size? {
-  claim if result is some(at) { at < @spans.size and @spans[at].halfway() is not none }
+  claim if result is some(at) { at < @spans.size and @spans[at].can_be_halved(@depth) }
   claim (result is not none) == @can_be_halved()
 
   var widest: Size? = none
   for at, span in @spans {
-    if span.halfway() is none { continue }
+    if not span.can_be_halved(@depth) { continue }
     if widest is some(other) and @spans[other].halvings <= span.halvings { continue }
     widest = at
   }
@@ -104,8 +117,8 @@ internal fn Region.halves(self) -> (Region, Region)? {
   (lower, upper)
 }
 
-// Whether some side has a number halfway between its ends.
-pub fn Region.can_be_halved(self) -> Bool { @spans.any(span => span.halfway() is not none) }
+// Whether some side has a number halfway between its ends, and hasn't reached the limit.
+pub fn Region.can_be_halved(self) -> Bool { @spans.any(span => span.can_be_halved(@depth)) }
 
 internal spec fn Region.has_halves(self, lower: Region, upper: Region) -> Bool {
   opaque
@@ -116,8 +129,8 @@ internal spec fn Region.has_halves(self, lower: Region, upper: Region) -> Bool {
     and identical(second, upper)
 }
 
-internal spec fn Region.is_halved_at_most(self, times: Int) -> Bool {
-  every span in @spans { span.halvings <= times }
+internal fn Region.is_halved_at_most(self, times: Int) -> Bool {
+  @spans.all(span => span.halvings <= times)
 }
 
 // Whether two parts make up this region, with no gap, no overlap and nothing outside it.

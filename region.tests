@@ -1,7 +1,7 @@
-fn region_of(ends: [(F64, F64)]) -> Region {
+fn region_of(ends: [(F64, F64)], depth: Depth = :limited) -> Region {
   ranges = ends.map(((low, high)) => Range { low, high })
   if not ranges.all(range => range.is_valid()) { panic("a test's ranges should be valid") }
-  Region.of_ranges(ranges)
+  Region.of_ranges(ranges, depth)
 }
 
 fn halves_of(region: Region) -> (Region, Region) {
@@ -46,10 +46,10 @@ test "the widest range doesn't overflow" {
   expect most / 2.0 < top.center()[0] < most
 }
 
-test "halving stops only when no number is left between the ends" {
+test "with no limit, halving stops only when no number is left between the ends" {
   (low, high) = each((0.0, 1.0), (1.0, 2.0), (-3.0, 0.0), (0.0, F64.max_value()))
   keeps_lower = each(true, false)
-  var region = region_of([(low, high)])
+  var region = region_of([(low, high)], :unlimited)
   while region.halves() is some((lower, upper)) {
     region = if keeps_lower { lower } else { upper }
   }
@@ -57,4 +57,11 @@ test "halving stops only when no number is left between the ends" {
   span = region.spans[0]
   expect span.low.nextafter(high) == span.high
   expect region.size() == 0.0 and region.center() == [span.low]
+}
+
+test "halving stops once each side has been halved 64 times, and the center stays in the middle" {
+  var region = region_of([(0.0, 1.0), (3.0, 3.0), (0.0, 8.0)])
+  while region.halves() is some((lower, _)) { region = lower }
+  expect region.spans.map(span => span.halvings) == [64, 0, 64] and region.size() == 0.0
+  expect region.center() == [F64.ldexp(1.0, -65), 3.0, F64.ldexp(8.0, -65)]
 }

@@ -24,6 +24,8 @@ pub data Saved {
   canceled: List<Canceled> = [],
   // The ranges as they were saved. Older saves have none.
   seal: seal.Seal? = none,
+  // Saves from before there was a limit have none.
+  depth: Depth? = none,
 }
 
 // A search with no canceled trials has no list of them, as before they were saved.
@@ -50,7 +52,7 @@ pub Search is StandIn {
     // Every search can be saved.
     claim never panics
     claim result.suggested == @suggested
-    claim result.seal == seal.of_ranges(@ranges)
+    claim result.seal == seal.of_ranges(@ranges) and result.depth == @depth()
     claim has_these_waiting(self, result.waiting)
     claim every id: Int { @canceled.has(id) == is_listed(id, result.canceled) }
 
@@ -86,58 +88,72 @@ pub Search is StandIn {
       held,
       canceled,
       seal: seal.of_ranges(@ranges),
+      depth: @depth(),
     }
   }
 
   rejection = "isn't a state that a search can be in"
 
   fn from_stand_in(take saved: Saved) -> Search? {
-    claim if result is some(search) { search.suggested == (old saved).suggested }
-    claim if result is some(search) { has_these_waiting(search, (old saved).waiting) }
-    claim if result is some(search) {
-      every id, _ in search.canceled { is_listed(id, (old saved).canceled) }
-    }
-
+    claim if result is some(search) { is_read_from(search, old saved) }
     claim if result is some(search) and (old saved).seal is some(sealed) {
       sealed == seal.of_ranges(search.ranges)
     }
 
-    claim if any each in (old saved).waiting { is_listed(each.id, (old saved).canceled) } {
-      result is none
-    }
-
-    claim if (old saved).held is some(plan) and not (old saved).options.look_ahead {
-      result is none
-        or (plan.measured.size == 0
-          and every each in (old saved).waiting { each.box < plan.first_box })
-    }
+    claim if result is some(search) and (old saved).depth is some(depth) { search.depth() == depth }
 
     if saved.seal is some(sealed) and sealed != seal.of_ranges(saved.ranges) { return none }
-    fresh = Search.new(saved.ranges, saved.options) catch _ { return none }
-    var boxes = fresh.tree, real = fresh.real
-    if not regrow(edit boxes, edit real, saved.measured, saved.suggested) { return none }
-    if not saved.measured.all(each => saved.is_in_place(each.box, boxes)) { return none }
-    is_replanned = saved.held is some(plan) and saved.replan(plan, edit boxes, edit real)
-    if saved.is_holding() and not is_replanned { return none }
-    if not saved.waiting.all(each => saved.has_box(each.box, boxes)) { return none }
-    canceled = try saved.reopenable(boxes, is_replanned)
-
-    estimates = Estimates.new(boxes, age_after(saved.suggested))
-    var search = Search {
-      ranges: fresh.ranges,
-      tree: boxes,
-      real,
-      estimates,
-      suggested: saved.suggested,
-      canceled,
-    }
-
-    for waiting in saved.waiting {
-      if not search.restore_waiting(waiting) { return none }
-    }
-
-    search
+    if saved.depth is some(depth) { restore(saved, depth) } else { restore_older(saved) }
   }
+}
+
+// A search from before the limit on halvings takes it on, unless that would lose a box or a trial.
+fn restore_older(saved: Saved) -> Search? {
+  claim if result is some(search) { is_read_from(search, saved) }
+
+  limited = restore(saved, :limited) else return restore(saved, :unlimited)
+
+  // Nothing is lost if no side has reached the limit, so most saves are only grown once.
+  if limited.tree.nodes.all(node => node.region.is_halved_at_most(most_halvings - 1)) {
+    return limited
+  }
+
+  unlimited = try restore(saved, :unlimited)
+  loses_nothing = limited.boxes().size == unlimited.boxes().size
+    and limited.canceled.size == unlimited.canceled.size
+  if loses_nothing { limited } else { unlimited }
+}
+
+fn restore(saved: Saved, depth: Depth) -> Search? {
+  claim if result is some(search) { is_read_from(search, saved) }
+  claim if result is some(search) { search.depth() == depth }
+
+  fresh = Search.with_depth(saved.ranges, saved.options, depth) catch _ { return none }
+  var boxes = fresh.tree, real = fresh.real
+  if not regrow(edit boxes, edit real, saved.measured, saved.suggested) { return none }
+  if not saved.measured.all(each => saved.is_in_place(each.box, boxes)) { return none }
+  is_replanned = saved.held is some(plan) and saved.replan(plan, edit boxes, edit real)
+  if saved.is_holding() and not is_replanned { return none }
+  if not saved.waiting.all(each => saved.has_box(each.box, boxes)) { return none }
+  canceled = try saved.reopenable(boxes, is_replanned)
+
+  estimates = Estimates.new(boxes, age_after(saved.suggested))
+  var search = Search {
+    ranges: fresh.ranges,
+    tree: boxes,
+    real,
+    estimates,
+    suggested: saved.suggested,
+    canceled,
+  }
+
+  for done, waiting in saved.waiting {
+    invariant search.depth() == depth and has_these_waiting(search, saved.waiting[..done])
+
+    if not search.restore_waiting(waiting) { return none }
+  }
+
+  search
 }
 
 fn Search.saved_plan(self, real: RealBoxes, numbers: [Size]) -> SavedPlan {
@@ -272,6 +288,7 @@ fn Saved.is_in_place(self, box: Size, regrown: Tree) -> Bool {
 
 fn Search.restore_waiting(edit self, waiting: Waiting) -> Bool {
   claim @suggested == old @suggested and identical(@canceled, old @canceled)
+  claim @depth() == (old self).depth()
   claim if result { @is_waiting_for(waiting.id) }
   claim has_the_same_other_trials(old self, self, waiting.id)
 
@@ -300,6 +317,19 @@ fn has_room(boxes: Tree, box: Size, more_trials: Size, suggested: Size) -> Bool 
 // No trial is waiting, and there are no more results than suggestions.
 spec fn has_only_results(boxes: Tree, suggested: Int) -> Bool {
   boxes.nodes[0].total.trials <= suggested and every node in boxes.nodes { node.own.waiting() == 0 }
+}
+
+// The search has the file's ranges and ids. The file has no id as both waiting and canceled, and
+// holds nothing unless it looks ahead.
+spec fn is_read_from(search: Search, saved: Saved) -> Bool {
+  identical(search.ranges, saved.ranges)
+    and search.suggested == saved.suggested
+    and has_these_waiting(search, saved.waiting)
+    and (every id, _ in search.canceled { is_listed(id, saved.canceled) })
+    and (every each in saved.waiting { not is_listed(each.id, saved.canceled) })
+    and if saved.held is some(plan) and not saved.options.look_ahead {
+      plan.measured.size == 0 and every each in saved.waiting { each.box < plan.first_box }
+    }
 }
 
 spec fn has_these_waiting(search: Search, listed: [Waiting]) -> Bool {

@@ -48,6 +48,7 @@ internal type Tree { pub readonly options: Options, pub readonly nodes: List<Nod
   claim 0.0 <= @options.noise < F64.infinity()
   // Each halving on the way down to a box made a box that comes before it.
   claim every at, node in @nodes { node.region.is_halved_at_most(at) }
+  claim every node in @nodes { node.region.depth == @nodes[0].region.depth }
   claim every at in 0..@nodes.size { adds_up(@nodes, at) }
   claim every node in @nodes {
     if node.children is some((lower, upper)) {

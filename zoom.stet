@@ -12,7 +12,7 @@ part laws, saving
 
 import ./optimism { Estimates, is_most_promising }
 import ./real as real_boxes { RealBoxes }
-import ./region { is_in_ranges }
+import ./region { is_in_ranges, most_halvings }
 import ./scoring { age_after }
 import ./tally
 import ./tree { Tree }
@@ -20,6 +20,7 @@ import ./tree { Tree }
 pub type Range = region.Range
 pub type Span = region.Span
 pub type Region = region.Region
+pub type Depth = region.Depth
 pub type Options = scoring.Options
 pub type InvalidOption = scoring.InvalidOption
 pub type Tally = tally.Tally
@@ -105,7 +106,9 @@ pub type Search {
     node.own.waiting() == @waiting.values().count(each => each == at)
   }
   claim every pub method {
-    identical(@ranges, old @ranges) and identical(@options(), (old self).options())
+    identical(@ranges, old @ranges)
+      and identical(@options(), (old self).options())
+      and @depth() == (old self).depth()
   }
   // A box is never removed, and keeps its position and its region.
   claim every pub method {
@@ -151,14 +154,21 @@ pub fn Search.new(ranges: [Range], options: Options) -> Search fails SetupError 
     identical(result.ranges, ranges) and identical(result.options(), options)
   }
 
+  claim if succeeds { result.depth() is :limited }
   claim if fails :no_ranges { ranges.size == 0 }
   claim if fails :invalid_range(at) { ranges.get(at) is some(range) and not range.is_valid() }
+
+  Search.with_depth(ranges, options, :limited)
+}
+
+fn Search.with_depth(ranges: [Range], options: Options, depth: Depth) -> Search fails SetupError {
+  claim if succeeds { result.depth() == depth }
 
   if ranges.is_empty() { fail :no_ranges }
   if ranges.find_where(range => not range.is_valid()) is some(at) { fail :invalid_range(at) }
   if options.problem() is some(option) { fail :invalid_option(option) }
 
-  boxes = Tree.new(Region.of_ranges(ranges), options)
+  boxes = Tree.new(Region.of_ranges(ranges, depth), options)
   real = if options.look_ahead { some(RealBoxes.new(boxes.nodes[0].region, options)) } else { none }
   Search { ranges, real, estimates: Estimates.new(boxes, age_after(0)), tree: boxes }
 }
@@ -168,6 +178,8 @@ pub fn Search.options(self) -> Options { @tree.options }
 // Every box in the tree, starting with the one for the whole of the ranges. A box keeps its
 // position as the tree grows. Planned boxes are left out, and so is what's held in them.
 pub fn Search.boxes(self) -> [Node] { @real_tree().nodes }
+
+fn Search.depth(self) -> Depth { @tree.nodes[0].region.depth }
 
 fn Search.real_tree(self) -> read Tree {
   if @real is some(real) { real.tree } else { @tree }

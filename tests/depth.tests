@@ -2,7 +2,9 @@
 
 import bytes
 import json
+import random
 import zoom { Options, Range, Search, Suggestion }
+import ./helpers { older_json, without_limit }
 
 fn run(edit search: Search, trials: Int, peak: [F64]) {
   for _ in 0..trials {
@@ -64,4 +66,81 @@ test "a search that was already deeper opens as it was, and goes on deeper" {
   search.report(301, -F64.ldexp(3.0, -151))
   expect search.boxes().size == 603
   expect search.suggest() == Suggestion { id: 302, values: [F64.ldexp(1.0, -152)] }
+}
+
+// A search as an older version would have had it, whose only range is 0 to 1 and whose peak is 0.
+fn older_search(trials: Int, look_ahead: Bool) -> Search {
+  options = Options { noise: 0.0, steepness: 1.0, look_ahead }
+  var search = without_limit(Search.new([Range { low: 0.0, high: 1.0 }], options))
+  run(edit search, trials, [0.0])
+  search
+}
+
+test "an older save takes on the limit, unless it's already past it" {
+  trials = each(0, 20, 124, 125, 126, 127, 128)
+  var older = older_search(trials, each(false, true))
+  if each(true, false) { _ = older.suggest() }
+  var search = json.decode<Search>(older_json(older))
+  is_past = most_halvings(older) > 64
+  expect is_past == (trials == 128)
+  for trial in search.waiting() { search.report(trial.id, -trial.values[0]) }
+  run(edit search, 20 + 128 - trials, [0.0])
+  expect (most_halvings(search) > 64) == is_past
+}
+
+// The boxes, less what the limit itself changes in the narrowest of them.
+fn outlines(search: Search) -> List<(List<zoom.Span>, (Size, Size)?, zoom.Tally, zoom.Tally)> {
+  search.boxes().map(box => (box.region.spans, box.children, box.own, box.total))
+}
+
+// Leaves trials waiting, held and canceled. Returns those that it canceled.
+fn run_a_batch(edit search: Search, edit rng: random.Rng) -> List<Suggestion> {
+  var canceled = List<Suggestion>()
+  (reported, lost) = (rng.float(), 2.0 * rng.float())
+  for trial in List.filled_by(rng.below(12), _ => search.suggest()) {
+    if rng.float() < reported {
+      search.report(trial.id, -trial.values[0])
+    } else if rng.float() < lost {
+      search.cancel(trial.id)
+      canceled.push(trial)
+    }
+  }
+
+  canceled
+}
+
+type NearTheLimit = Int where 118 <= it <= 132
+
+test "an older save keeps every box and trial, on either side of the limit" (
+  trials: NearTheLimit,
+  look_ahead: Bool,
+  seed: u32,
+) {
+  var older = older_search(trials, look_ahead), rng = random.new(seed)
+  canceled = run_a_batch(edit older, edit rng)
+  var search = json.decode<Search>(older_json(older))
+  for trial in canceled {
+    older.reopen(trial.id)
+    search.reopen(trial.id)
+  }
+
+  expect outlines(search) == outlines(older) and search.best()?.values == older.best()?.values
+  expect search.waiting() == older.waiting() and search.held() == older.held()
+}
+
+test "a save goes on as the original would, on either side of the limit" (
+  trials: NearTheLimit,
+  look_ahead: Bool,
+  format: Format,
+  seed: u32,
+) {
+  var older = older_search(trials, look_ahead), rng = random.new(seed)
+  _ = run_a_batch(edit older, edit rng)
+  var kept = json.decode<Search>(older_json(older))
+  for _ in 0..3 {
+    var restarted = read_back(kept, format), same_rng = copy rng
+    expect run_a_batch(edit restarted, edit same_rng) == run_a_batch(edit kept, edit rng)
+    expect restarted.boxes() == kept.boxes() and restarted.best() == kept.best()
+    expect restarted.waiting() == kept.waiting() and restarted.held() == kept.held()
+  }
 }

@@ -4,6 +4,7 @@ import bytes
 import json
 import random
 import zoom { Options, Range, Search, Suggestion, Tally }
+import ./helpers { without_limit }
 
 const most = F64.max_value()
 const least = 5e-324
@@ -53,13 +54,16 @@ test "extreme ranges, options and rewards lose no trial of a batch that looks ah
 
 test "it keeps suggesting once the best box is too narrow to split" {
   var search = Search.new([Range { low: 0.0, high: 1.0 }], Options { noise: 0.0, steepness: 1.0 })
+  is_limited = each(true, false)
+  if not is_limited { search = without_limit(search) }
   for _ in 0..5000 {
     trial = search.suggest()
     search.report(trial.id, -trial.values[0])
   }
 
-  expect search.best() is some(best) and best.values == [0.0] and best.region.size() == 0.0
-  expect search.suggest().values[0] <= least
+  lowest = if is_limited { F64.ldexp(1.0, -65) } else { 0.0 }
+  expect search.best() is some(best) and best.values == [lowest] and best.region.size() == 0.0
+  expect search.suggest().values[0] <= lowest + least
 }
 
 test "two boxes that share a center are each judged by their own results" {

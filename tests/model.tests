@@ -23,10 +23,12 @@ const rounding = 1e-9
 // `share` is how much of its setting's range a side has.
 data Side { low: F64, high: F64, share: F64 = 1.0 }
 
-fn Side.can_be_halved(self) -> Bool { @low.nextafter(@high) < @high }
+fn Side.has_a_middle(self) -> Bool { @low.nextafter(@high) < @high }
+
+fn Side.can_be_halved(self) -> Bool { @has_a_middle() and @share > F64.ldexp(1.0, -64) }
 
 fn Side.middle(self) -> F64 {
-  if @can_be_halved() { (@low + @high) / 2.0 } else { @low }
+  if @has_a_middle() { (@low + @high) / 2.0 } else { @low }
 }
 
 // A side that can't be halved has no width.
@@ -289,7 +291,10 @@ fn Setting.range(self, at: Int) -> Range {
 
 fn compare(settings: [Setting], options: Options, steps: [Step]) {
   ranges = List.filled_by(settings.size, at => settings[at].range(at))
-  var search = Search.new(ranges, options), model = Model { ranges, options }
+  compare_from(Search.new(ranges, options), Model { ranges, options }, steps)
+}
+
+fn compare_from(take search: Search, take model: Model, steps: [Step]) {
   for step in steps {
     take_step(edit search, edit model, step)
     expect_only_canceled_trials_reopen(edit search, model)
@@ -376,4 +381,21 @@ test "the search agrees with the model when rewards turn up late" {
   settings: List<Setting> = if each(true, false) { [:wide] } else { [:narrow(5)] }
   options = Options { noise: each(0.0, 2.0), steepness: 13.0, look_ahead: each(false, true) }
   compare(settings, options, steps)
+}
+
+// Comparing every step of the way down would be slow, so the model is only told of those trials.
+test "the search agrees with the model where a side has been halved 64 times" {
+  ranges = [Range { low: 0.0, high: F64.ldexp(1.0, 64) }]
+  options = Options { noise: 0.0, steepness: 13.0, look_ahead: each(false, true) }
+  var search = Search.new(ranges, options), model = Model { ranges, options }
+  while not model.trials.any(trial => trial.values[0] < 2.0) {
+    Suggestion { id, values } = search.suggest()
+    reward = -values[0].ln()
+    search.report(id, reward)
+    model.suggested += 1
+    model.trials.push(Trial { id, box: model.open_box_at(values), values, reward })
+  }
+
+  steps: List<Step> = [:suggest, :suggest, :suggest, :cancel(1), :restart(:as_json), :reopen(0)]
+  compare_from(search, model, steps + [:report(0, 9), :report(1, 8), :restart(:as_bytes), :suggest])
 }

@@ -192,13 +192,13 @@ test "a search that was saved with canceled trials is read as it was" {
 }
 
 // The same search, as it's saved today.
-const sealed_json =
-  canceled_json.trim_suffix("}") + `,"seal":[["aaaaaaaaaaaaaaaa","dppaaaaaaaaaaaaa"]]}`
+const sealed_json = canceled_json.trim_suffix("}")
+  + `,"seal":[["aaaaaaaaaaaaaaaa","dppaaaaaaaaaaaaa"]],"depth":"limited"}`
 
-const sealed_bytes = "88c60df00e611a742514688d830fa072e803616250616161616161616161616161616161"
-  + "61506470706161616161616161616161616160a202f40ed85d01020203a102d0252084e20000000000000000"
-  + "e2000000000000f03f84e9749586acacc2d001e2000000000000000001e2000000000000f03f83611a0c787e"
-  + "ed600143000102a102f40ed85d0001"
+const sealed_bytes = "89c60df00e611a74259f6014688d830fa072e80361625061616161616161616161616161"
+  + "616161506470706161616161616161616161616160a202f40ed85d01020203c0531aa102d0252084e2000000"
+  + "0000000000e2000000000000f03f84e9749586acacc2d001e2000000000000000001e2000000000000f03f83"
+  + "611a0c787eed600143000102a102f40ed85d0001"
 
 test "a search that was saved with a seal is read as it was" {
   expect json.encode(with_two_canceled()) == sealed_json
