@@ -102,7 +102,7 @@ A box is **full** if it can be halved, and has as many trials of its own, waitin
 - **The first batch is spread over poor values too,** since there are no results to steer it. If a poor value is costly, start with a small batch.
 - If each trial is reported or canceled before the next is suggested, and none is reopened after that, the option changes nothing.
 
-Suggesting 100,000 trials and then reporting them took about 0.2 s, in each of five orders, even with a `noise` of 0. The time grows with the depth of the tree: it was 6 s in one that had already been halved over 1,000 times.
+In a new search, suggesting 100,000 trials and then reporting them took about 0.2 s, in each of five orders, even with a `noise` of 0. It takes longer in a deep tree, as "How long it takes" shows.
 
 ## A late reward
 A report for a canceled trial is refused as already settled. If its reward turns up after all, reopen the trial first:
@@ -146,7 +146,18 @@ This is a form of hierarchical optimistic optimization (Bubeck, Munos, Stoltz an
 
 The best region needn't hold the exact peak. Its `average` and `results` are of the whole region, so they include the boxes inside it, and aren't just what its `values` earned.
 
-It suits a handful of settings whose rewards don't drift over time. A million trials with a `noise` of a tenth of the `steepness` took under a second with two settings. With ten they took three seconds, made two million boxes, and had only narrowed each setting to a quarter or an eighth of its range. With a `noise` of 0 the tree gets much deeper, and a trial took up to 0.4 ms. `best()` looks at every box, and took 0.12 s for two million. `waiting()` took 0.6 s to list a million trials.
+## How long it takes
+It suits a handful of settings whose rewards don't drift over time. A million trials with a `noise` of a tenth of the `steepness` took under a second with two settings. With ten they took three seconds, made two million boxes, and had only narrowed each setting to a quarter or an eighth of its range. `best()` looks at every box, and took 0.12 s for two million. `waiting()` took 0.6 s to list a million trials.
+
+The time grows with the depth of the tree, which is at most 64 levels for each setting. These searches had a `noise` of 0, which makes it deepest, and `look_ahead` on. The last row has the slowest times of about twenty searches, with up to ten settings. Another machine took up to five times as long.
+
+| Settings | Trials so far | A trial | A batch of 100,000 | Reading its save |
+|-|-|-|-|-|
+| 3 | 60,000 | 0.013 ms | 1.4 s | 0.1 s |
+| 10 | 60,000 | 0.06 ms | 6 s | 0.2 s |
+| 10 | 1,000,000 | 0.06 ms | 6 s | 18 s |
+
+A search that was already past 64 halvings when it was saved can be far slower. A trial can take over 1 ms, and a batch or a read can take minutes.
 
 ## What's proved
 These hold for every search, including one that was read from a file, from the moment that it's read. They rely on some formulas that are only tested, which the next section lists. laws.stet states the rules of the tree, zoom.stet those of the calls, and saving.stet those of saving.
