@@ -57,10 +57,6 @@ proof fn only_outer_boxes_go_stale(
     if at < before.nodes.size {
       prove stale.is_current(before, at)
       growth_keeps_boxes_inside(before, after, changed, at)
-      if not is_inside(before.nodes, changed, at) {
-        prove at != changed
-        prove identical(before.nodes[at], after.nodes[at])
-      }
     }
   }
 }
