@@ -208,7 +208,7 @@ These hold for every search, including one that was read from a file, from the m
 
 ## Where the proofs stop
 - **Reading a save.** It's only tested that a save is accepted at all, and that it gives back the same boxes and results, the same values for each trial, and every canceled trial.
-- **Formulas.** The proofs take these as they're written, so a slip in one could leave every rule above true: a side's middle (and so whether it can be halved), a box's center, size, score, pessimistic estimate and required results, and the width of its interval.
+- **Formulas.** The proofs take these as they're written, so a slip in one could leave every rule above true: a side's middle and its count of halvings (and so whether it can be halved), a box's center, size, score, pessimistic estimate and required results, and the width of its interval.
 - **Averages.** They don't say how far a reward moves an average, or how a box's average combines those of the boxes inside it.
 - **Near ties.** In a full box with no results, every score borrows the same average, so the search and the proofs compare only the allowances. That this picks the same score is only tested, and with noise, rounding could make it differ.
 - **Stet itself.** They assume that Stet's own libraries work, including its JSON and bytes, and don't cover running out of memory.

@@ -42,6 +42,7 @@ internal proof fn fits_only_its_ranges(first: List<Range>, second: List<Range>) 
     if of_ranges(first)[at] == of_ranges(second)[at] { first[at] == second[at] }
   } by {
     no_two_are_spelled_alike(first[at].low, second[at].low)
+
     // The same goes for the high ends.
     no_two_are_spelled_alike(first[at].high, second[at].high)
   }
