@@ -1,4 +1,5 @@
-const unit = Range { low: 0.0, high: 1.0 }
+import ./tests/helpers { outline_of_best, unit }
+
 const usual = Options { noise: 0.5, steepness: 1.0 }
 
 test "a search refuses ranges and options that make no sense" {
@@ -86,17 +87,11 @@ test "neither one lucky reward nor thirty good ones are enough when min_results 
   expect search.best() is some(best) and best.values == [0.5] and best.results == 71
 }
 
-// The best region of a search with one setting, as its center, its ends and its count of results.
-fn outline_of_best(search: Search) -> (F64, F64, F64, Int)? {
-  best = try search.best()
-  (best.values[0], best.region.spans[0].low, best.region.spans[0].high, best.results)
-}
-
 test "only a box with min_results results of its own can beat the whole of the ranges" {
   var search = Search.new([unit], Options { ..usual, min_results: 40 })
   expect search.best() is none
   for _ in 0..39 { search.report(search.suggest().id, 0.0) }
-  expect outline_of_best(search) == (0.5, 0.0, 1.0, 39) and search.best()?.average == 0.0
+  expect outline_of_best(search) == (0.5, 0.0, 1.0, 0.0, 39)
 
   search.report(search.suggest().id, 0.0)
   for id in 41..=120 {
@@ -105,11 +100,12 @@ test "only a box with min_results results of its own can beat the whole of the r
 
   search.report(42, 9.0)
   for id in 41..=117 by 2 { search.report(id, 1.0) }
-  expect outline_of_best(search) == (0.5, 0.0, 1.0, 80)
-  expect search.best() is some(best) and best.average.is_near(0.6, 1e-12)
+  expect outline_of_best(search) is some((center, low, high, average, results))
+    and (center, low, high, results) == (0.5, 0.0, 1.0, 80)
+    and average.is_near(0.6, 1e-12)
 
   search.report(119, 1.0)
-  expect outline_of_best(search) == (0.25, 0.0, 0.5, 40) and search.best()?.average == 1.0
+  expect outline_of_best(search) == (0.25, 0.0, 0.5, 1.0, 40)
 }
 
 // Six trials, one at a time, of a reward that peaks at 0.25 and falls away steeply.
@@ -126,13 +122,13 @@ fn search_of_a_steep_peak(noise: F64) -> Search {
 
 test "a small box isn't the best if other values have clearly earned more" {
   search = search_of_a_steep_peak(each(0.0, 0.3))
-  expect outline_of_best(search) == (0.25, 0.0, 0.5, 4) and search.best()?.average == -0.09375
+  expect outline_of_best(search) == (0.25, 0.0, 0.5, -0.09375, 4)
 }
 
 test "the more noise there is, the fewer boxes are passed over" {
   noisy = search_of_a_steep_peak(0.4)
-  expect outline_of_best(noisy) == (0.375, 0.25, 0.5, 1) and noisy.best()?.average == -0.25
-  expect outline_of_best(search_of_a_steep_peak(0.5)) == (0.0625, 0.0, 0.125, 1)
+  expect outline_of_best(noisy) == (0.375, 0.25, 0.5, -0.25, 1)
+  expect outline_of_best(search_of_a_steep_peak(0.5)) == (0.0625, 0.0, 0.125, -0.875, 1)
 }
 
 test "a refusal says what was wrong" {

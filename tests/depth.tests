@@ -4,7 +4,7 @@ import bytes
 import json
 import random
 import zoom { Options, Range, Search, Suggestion }
-import ./helpers { older_json, without_limit }
+import ./helpers { Format, exact, older_json, read_back, unit, without_limit }
 
 fn run(edit search: Search, trials: Int, peak: [F64]) {
   for _ in 0..trials {
@@ -17,13 +17,6 @@ fn run(edit search: Search, trials: Int, peak: [F64]) {
 fn most_halvings(search: Search) -> Int {
   search.boxes().flat_map(box => box.region.spans.map(span => span.halvings)).max()
     else panic("there's always a box and a range")
-}
-
-type Format = as_json | as_bytes
-
-fn read_back(search: Search, format: Format) -> Search {
-  if format is :as_json { return json.decode<Search>(json.encode(search)) }
-  bytes.try_decode<Search>(bytes.encode(search)) else panic("the bytes should be read")
 }
 
 // Ends and peaks of any size, since the nearer a peak is to 0, the more numbers are around it.
@@ -70,8 +63,7 @@ test "a search that was already deeper opens as it was, and goes on deeper" {
 
 // A search as an older version would have had it, whose only range is 0 to 1 and whose peak is 0.
 fn older_search(trials: Int, look_ahead: Bool) -> Search {
-  options = Options { noise: 0.0, steepness: 1.0, look_ahead }
-  var search = without_limit(Search.new([Range { low: 0.0, high: 1.0 }], options))
+  var search = without_limit(Search.new([unit], Options { ..exact, look_ahead }))
   run(edit search, trials, [0.0])
   search
 }

@@ -3,23 +3,16 @@
 import bytes
 import json
 import zoom { Options, Range, Search, Suggestion }
-
-const unit = Range { low: 0.0, high: 1.0 }
-const exact = Options { noise: 0.0, steepness: 1.0 }
+import ./helpers { Ends, Finite, exact, ranges_of, read_edited, reward_at, unit }
 
 fn search_after(trials: Int, ranges: [Range]) -> Search {
   var search = Search.new(ranges, exact)
   for _ in 0..trials {
     trial = search.suggest()
-    search.report(trial.id, 1.0 - (trial.values[0] - 0.375).abs())
+    search.report(trial.id, reward_at(trial.values[0]))
   }
 
   search
-}
-
-fn read_edited(text: Str, right: Str, wrong: Str) -> Search? {
-  expect text.contains(right)
-  json.try_decode<Search>(text.replace(right, wrong))
 }
 
 fn saved_with_the_eighth_out() -> Text {
@@ -61,13 +54,6 @@ test "a save still opens if its JSON is only laid out afresh" {
 test "a save still opens if laying it out drops the sign of a zero" {
   text = json.encode(search_after(3, [Range { low: -0.0, high: 1.0 }]))
   expect read_edited(text, `"low":-0`, `"low":0`) is not none
-}
-
-type Finite = F64 where it.is_finite()
-type Ends = List<(Finite, Finite)> where 1 <= it.size <= 3
-
-fn ranges_of(ends: Ends) -> List<Range> {
-  ends.map(((a, b)) => Range { low: min(a, b), high: max(a, b) })
 }
 
 // It has a result and a trial that's out.

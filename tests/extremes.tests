@@ -1,10 +1,10 @@
 // The search at the limits of floating point.
 
-import bytes
-import json
 import random
 import zoom { Options, Range, Search, Suggestion, Tally }
-import ./helpers { without_limit }
+import ./helpers {
+  Ends, Finite, Format, Positive, exact, ranges_of, read_back, unit, without_limit,
+}
 
 const most = F64.max_value()
 const least = 5e-324
@@ -23,7 +23,7 @@ test "extreme ranges, options and rewards leave it working" {
 
   expect search.best() is some(best) and best.average.is_finite()
   expect search.boxes()[0].total.results == 200
-  expect json.decode<Search>(json.encode(search)).suggest() == search.suggest()
+  expect read_back(search, :as_json).suggest() == search.suggest()
   for box in search.boxes() {
     for edge in [box.region.spans[0].low, box.region.spans[0].high] {
       expect search.boxes().count(leaf => leaf.is_leaf() and leaf.region.contains([edge])) == 1
@@ -49,11 +49,11 @@ test "extreme ranges, options and rewards lose no trial of a batch that looks ah
 
   expect search.boxes()[0].total.results == 200 and search.held().trials == 0
   expect search.boxes().all(box => box.own.trials <= box.required_results or box.is_leaf())
-  expect json.decode<Search>(json.encode(search)).suggest() == search.suggest()
+  expect read_back(search, :as_json).suggest() == search.suggest()
 }
 
 test "it keeps suggesting once the best box is too narrow to split" {
-  var search = Search.new([Range { low: 0.0, high: 1.0 }], Options { noise: 0.0, steepness: 1.0 })
+  var search = Search.new([unit], exact)
   is_limited = each(true, false)
   if not is_limited { search = without_limit(search) }
   for _ in 0..5000 {
@@ -69,7 +69,7 @@ test "it keeps suggesting once the best box is too narrow to split" {
 test "two boxes that share a center are each judged by their own results" {
   middle = 1.0 + F64.epsilon()
   range = Range { low: 1.0, high: middle + F64.epsilon() }
-  var search = Search.new([range], Options { noise: 0.0, steepness: 1.0 })
+  var search = Search.new([range], exact)
   for (value, reward) in [(middle, 10.0), (1.0, 5.0), (middle, -10.0)] {
     trial = search.suggest()
     expect trial.values == [value]
@@ -79,29 +79,27 @@ test "two boxes that share a center are each judged by their own results" {
   expect search.best() is some(best) and best.values == [middle] and best.results == 3
 }
 
-type Finite = F64 where it.is_finite()
-type Ends = List<(Finite, Finite)> where 1 <= it.size <= 3
-type Positive = F64 where it.is_finite() and it > 0.0
 type MinResults = Int where it >= 1
 
 // Bits, since == would let a zero lose its sign.
-fn exact(tally: Tally) -> (Int, Int, u64?) {
+fn bits_of_tally(tally: Tally) -> (Int, Int, u64?) {
   (tally.trials, tally.results, tally.average.map(average => average.bits()))
 }
 
-fn exact_trials(trials: [Suggestion]) -> List<(Int, List<u64>)> {
+fn bits_of_trials(trials: [Suggestion]) -> List<(Int, List<u64>)> {
   trials.map(trial => (trial.id, trial.values.map(value => value.bits())))
 }
 
 fn expect_same(restored: Search, search: Search) {
-  expect exact_trials(restored.waiting()) == exact_trials(search.waiting())
+  expect bits_of_trials(restored.waiting()) == bits_of_trials(search.waiting())
   expect restored.ranges == search.ranges and restored.options() == search.options()
   expect restored.held() == search.held()
   expect restored.boxes().size == search.boxes().size
   for at, box in search.boxes() {
     other = restored.boxes()[at]
     expect other.region.center() == box.region.center() and other.children == box.children
-    expect exact(other.own) == exact(box.own) and exact(other.total) == exact(box.total)
+    expect bits_of_tally(other.own) == bits_of_tally(box.own)
+      and bits_of_tally(other.total) == bits_of_tally(box.total)
   }
 }
 
@@ -113,7 +111,6 @@ test "a search of any numbers is read back exactly" (
   min_results: MinResults?,
   rewards: List<Finite?>,
 ) {
-  ranges = ends.map(((a, b)) => Range { low: min(a, b), high: max(a, b) })
   look_ahead = each(false, true)
   options = Options {
     noise: noise else 0.0,
@@ -122,22 +119,18 @@ test "a search of any numbers is read back exactly" (
     look_ahead,
   }
 
-  var search = Search.new(ranges, options), out = List<Suggestion>()
+  var search = Search.new(ranges_of(ends), options), out = List<Suggestion>()
   for outcome in rewards {
     trial = search.suggest()
     if outcome is some(reward) { search.report(trial.id, reward) } else { out.push(trial) }
   }
 
-  expect exact_trials(search.waiting()) == exact_trials(out)
-  expect_same(json.decode<Search>(json.encode(search)), search)
-  from_bytes = bytes.try_decode<Search>(bytes.encode(search)) else panic("the bytes should be read")
-  expect_same(from_bytes, search)
+  expect bits_of_trials(search.waiting()) == bits_of_trials(out)
+  for format in Format.all { expect_same(read_back(search, format), search) }
 }
 
 test "a waiting value of minus zero keeps its sign when it's read back" {
-  var search = Search.new([Range { low: -0.0, high: -0.0 }], Options { noise: 0.0, steepness: 1.0 })
+  var search = Search.new([Range { low: -0.0, high: -0.0 }], exact)
   expect search.suggest().values[0].bits() == (-0.0).bits()
-  expect_same(json.decode<Search>(json.encode(search)), search)
-  from_bytes = bytes.try_decode<Search>(bytes.encode(search)) else panic("the bytes should be read")
-  expect_same(from_bytes, search)
+  for format in Format.all { expect_same(read_back(search, format), search) }
 }

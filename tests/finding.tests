@@ -2,8 +2,7 @@
 
 import random
 import zoom { Options, Range, Search }
-
-const unit = Range { low: 0.0, high: 1.0 }
+import ./helpers { Finite, Positive, exact, unit }
 
 // Runs trials in batches, whose rewards arrive shuffled. Returns the true reward of each trial.
 fn run(
@@ -73,18 +72,15 @@ test "it finds a peak at either end of a range" {
 }
 
 test "with no noise it closes in on the exact peak" {
-  var search = Search.new([unit], Options { noise: 0.0, steepness: 1.0 })
+  var search = Search.new([unit], exact)
   _ = run(edit search, 300, 1, 0, values => -(values[0] - 0.3).abs())
   expect best_values(search)[0].is_near(0.3, 1e-12)
 }
 
-type Finite = F64 where it.is_finite()
-type Steepness = F64 where it.is_finite() and it > 0.0
-
 // The narrow range soon has boxes that share a center. Values that are tried again earn the same
 // again, and a trial whose reward is none goes on waiting.
 test "with no noise, nothing that was tried has earned more than the best values" (
-  steepness: Steepness,
+  steepness: Positive,
   is_narrow: Bool,
   rewards: List<Finite?>,
 ) {

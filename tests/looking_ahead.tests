@@ -1,42 +1,11 @@
 // Batches of trials, with and without `look_ahead`.
 
-import bytes
 import json
 import random
 import zoom { Held, Options, Range, Search, Suggestion }
-import ./helpers { older_json }
-
-const unit = Range { low: 0.0, high: 1.0 }
-const exact = Options { noise: 0.0, steepness: 1.0, look_ahead: true }
-const nothing = Held { trials: 0, results: 0 }
-
-// The values of trials 1 to 7, in a search that has had no results.
-const first_seven: List<F64> = [0.5, 0.25, 0.75, 0.125, 0.625, 0.375, 0.875]
-
-fn reward_at(value: F64) -> F64 { 1.0 - (value - 0.375).abs() }
-
-fn suggest_values(edit search: Search, count: Size) -> List<F64> {
-  List.filled_by(count, _ => search.suggest().values[0])
-}
-
-fn report_all(edit search: Search, ids: [Int]) {
-  for id in ids { search.report(id, reward_at(first_seven[id - 1])) }
-}
-
-fn with_seven_out() -> Search {
-  var search = Search.new([unit], exact)
-  for at, value in first_seven {
-    expect search.suggest() == Suggestion { id: at + 1, values: [value] }
-  }
-
-  search
-}
-
-// The best region's center, its ends, its average and its count of results.
-fn outline_of_best(search: Search) -> (F64, F64, F64, F64, Int)? {
-  best = try search.best()
-  span = best.region.spans[0]
-  (best.values[0], span.low, span.high, best.average, best.results)
+import ./helpers {
+  Format, NoiseLevel, exact, exact_ahead, nothing_held, older_json, outline_of_best, read_back,
+  read_edited, report_all, reward_at, suggest_values, unit, waiting_values, with_seven_out,
 }
 
 fn trials_by_box(search: Search) -> List<Int> { search.boxes().map(box => box.total.trials) }
@@ -49,7 +18,7 @@ test "a batch goes on into planned boxes, where its trials are held" {
 test "with the option off, which it is unless I say, the whole batch goes to the middle" {
   var search = Search.new([unit], Options { noise: 0.0, steepness: 1.0 })
   expect suggest_values(edit search, 7) == List.filled(7, 0.5)
-  expect trials_by_box(search) == [7] and search.held() == nothing
+  expect trials_by_box(search) == [7] and search.held() == nothing_held
 }
 
 test "held results don't count until one report splits every box that has them" {
@@ -63,7 +32,7 @@ test "held results don't count until one report splits every box that has them" 
   expect centers[..9] == [0.5, 0.25, 0.75, 0.125, 0.375, 0.0625, 0.1875, 0.3125, 0.4375]
   expect centers[9..] == [0.625, 0.875, 0.5625, 0.6875, 0.8125, 0.9375]
   expect search.boxes()[0].total.trials == 7 and search.boxes()[0].total.results == 7
-  expect search.held() == nothing and outline_of_best(search) == (0.375, 0.25, 0.5, 1.0, 1)
+  expect search.held() == nothing_held and outline_of_best(search) == (0.375, 0.25, 0.5, 1.0, 1)
 }
 
 fn with_one_canceled() -> Search {
@@ -81,7 +50,7 @@ fn expect_the_gap_is_filled(take search: Search) {
   expect search.suggest() == Suggestion { id: 8, values: [0.25] }
 
   search.report(8, reward_at(0.25))
-  expect search.boxes().size == 15 and search.held() == nothing
+  expect search.boxes().size == 15 and search.held() == nothing_held
   expect outline_of_best(search) == (0.375, 0.25, 0.5, 1.0, 1)
 }
 
@@ -90,7 +59,7 @@ test "results stay held below a canceled trial, until its box is measured again"
 }
 
 fn with_two_held_results() -> Search {
-  var search = Search.new([unit], exact)
+  var search = Search.new([unit], exact_ahead)
   _ = suggest_values(edit search, 3)
   search.report(2, 0.0)
   search.report(3, 1.0)
@@ -100,55 +69,36 @@ fn with_two_held_results() -> Search {
 fn expect_it_goes_to_the_upper_half(take search: Search) {
   expect suggest_values(edit search, 4) == [0.625, 0.875, 0.5625, 0.8125]
   expect search.boxes().size == 1 and search.held() == Held { trials: 6, results: 2 }
-  expect search.waiting().map(trial => (trial.id, trial.values[0]))
-    == [(1, 0.5), (4, 0.625), (5, 0.875), (6, 0.5625), (7, 0.8125)]
+  expect waiting_values(search) == [(1, 0.5), (4, 0.625), (5, 0.875), (6, 0.5625), (7, 0.8125)]
 }
 
 test "held results steer" { expect_it_goes_to_the_upper_half(with_two_held_results()) }
 
-fn read_back(search: Search) -> Search {
-  restored = if each(true, false) {
-    json.decode<Search>(json.encode(search))
-  } else {
-    bytes.try_decode<Search>(bytes.encode(search)) else panic("the bytes should be read")
-  }
-
-  expect restored.options() == search.options() and restored.boxes() == search.boxes()
-  expect restored.waiting() == search.waiting() and restored.held() == search.held()
-  restored
-}
-
 test "what's held is saved, and goes on as it would have" {
-  expect_the_gap_is_filled(read_back(with_one_canceled()))
-  expect_it_goes_to_the_upper_half(read_back(with_two_held_results()))
-}
-
-fn read_edited(search: Search, right: Str, wrong: Str) -> Search? {
-  text = json.encode(search)
-  expect text.contains(right)
-  json.try_decode<Search>(text.replace(right, wrong))
+  expect_the_gap_is_filled(read_back(with_one_canceled(), each(Format.all)))
+  expect_it_goes_to_the_upper_half(read_back(with_two_held_results(), each(Format.all)))
 }
 
 test "the option can only be edited to off if nothing is held" {
   (on, off) = (`"look_ahead":true`, `"look_ahead":false`)
   for search in [with_one_canceled(), with_two_held_results(), with_seven_out()] {
-    expect read_edited(search, on, off) is none
+    expect read_edited(json.encode(search), on, off) is none
   }
 
   var search = with_seven_out()
   for id in 2..=7 { search.cancel(id) }
-  expect read_edited(search, on, off)?.waiting() == search.waiting()
+  expect read_edited(json.encode(search), on, off)?.waiting() == search.waiting()
 }
 
 test "the option can only be edited to on if no box has more trials than it requires" {
   (on, off) = (`"look_ahead":true`, `"look_ahead":false`)
-  var search = Search.new([unit], Options { ..exact, look_ahead: false })
+  var search = Search.new([unit], exact)
   _ = search.suggest()
-  expect read_edited(search, off, on) is not none
+  expect read_edited(json.encode(search), off, on) is not none
 
   _ = search.suggest()
   for id in 1..=each(0, 1, 2) { search.report(id, 0.0) }
-  expect read_edited(search, off, on) is none
+  expect read_edited(json.encode(search), off, on) is none
 }
 
 test "a trial can't be held in a box that the ranges don't have" {
@@ -164,7 +114,7 @@ test "a trial can't be held in a box that the ranges don't have" {
 }
 
 test "a planned box takes as many trials as it will require results" {
-  options = Options { ..exact, noise: 0.5, min_results: 2 }
+  options = Options { ..exact_ahead, noise: 0.5, min_results: 2 }
   var search = Search.new([Range { low: 10.0, high: 50.0 }, unit], options)
   expect List.filled_by(10, _ => search.suggest().values) == [
     [30.0, 0.5],
@@ -183,9 +133,9 @@ test "a planned box takes as many trials as it will require results" {
 }
 
 test "a box that can't be halved is never full" {
-  var search = Search.new([Range { low: 2.0, high: 2.0 }], exact)
+  var search = Search.new([Range { low: 2.0, high: 2.0 }], exact_ahead)
   expect suggest_values(edit search, 3) == [2.0, 2.0, 2.0]
-  expect trials_by_box(search) == [3] and search.held() == nothing
+  expect trials_by_box(search) == [3] and search.held() == nothing_held
 }
 
 fn run_a_thousand(edit search: Search) -> List<F64> {
@@ -195,7 +145,7 @@ fn run_a_thousand(edit search: Search) -> List<F64> {
 }
 
 test "one batch of a thousand closes in on the peak" {
-  var search = Search.new([unit], Options { ..exact, noise: 0.1 })
+  var search = Search.new([unit], Options { ..exact_ahead, noise: 0.1 })
   values = run_a_thousand(edit search)
   times = List.filled_by(63, at => values.count(value => value == F64(at + 1) / 64.0))
   expect times.sum() == 1000
@@ -208,7 +158,7 @@ test "one batch of a thousand closes in on the peak" {
     }
   }
 
-  expect search.boxes().size == 63 and search.held() == nothing
+  expect search.boxes().size == 63 and search.held() == nothing_held
   expect outline_of_best(search) is some((center, low, high, _, _))
     and (center, low, high) == (0.296875, 0.28125, 0.3125)
 }
@@ -219,12 +169,11 @@ test "with the option off, that batch only tries the middle" {
   expect search.best() is some(best) and best.values == [0.5]
 }
 
-type Noise = Int where 0 <= it <= 3
 type MinResults = Int where 1 <= it <= 3
 
 // The rewards are few, so that there are many ties. The second range soon can't be halved.
 test "with one trial at a time, the option changes nothing" (
-  noise: Noise,
+  noise: NoiseLevel,
   min_results: MinResults,
   is_narrow: Bool,
   seed: u32,
@@ -236,7 +185,7 @@ test "with one trial at a time, the option changes nothing" (
   var on = Search.new(ranges, Options { ..options, look_ahead: true })
   for _ in 0..80 {
     trial = off.suggest()
-    expect on.suggest() == trial and on.held() == nothing
+    expect on.suggest() == trial and on.held() == nothing_held
     if rng.chance(0.2) {
       off.cancel(trial.id)
       on.cancel(trial.id)

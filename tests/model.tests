@@ -1,10 +1,9 @@
 // Compares the search with a slow, plain model. The model keeps a list of every trial, and works
 // everything out from that list each time. It calls none of the package's code.
 
-import bytes
-import json
 import random
 import zoom { Held, Options, Range, Region, Search, Suggestion }
+import ./helpers { Format, read_back }
 
 // The model names a box by the halves that lead to it, as in "01" for the lower half's upper half.
 data Trial { id: Int, values: List<F64>, box: Text, reward: F64? = none }
@@ -140,8 +139,6 @@ fn Model.box_of(self, region: Region) -> Text {
     else panic("no box has the ends {ends}")
 }
 
-type Format = as_json | as_bytes
-
 // A u8 picks one of the waiting or canceled trials, and an i8 is a reward in tenths.
 type Step =
   | suggest
@@ -209,10 +206,7 @@ fn take_step(edit search: Search, edit model: Model, step: Step) {
       report(edit search, edit model, model.trials.size - 1, tenths)
     }
     // The model doesn't restart, so it still has whatever the search loses.
-    :restart(:as_json) => search = json.decode<Search>(json.encode(search))
-    :restart(:as_bytes) => {
-      search = bytes.try_decode<Search>(bytes.encode(search)) else panic("the bytes should be read")
-    }
+    :restart(format) => search = read_back(search, format)
   }
 }
 

@@ -5,32 +5,13 @@ import codec
 import json
 import random
 import zoom { Held, Options, Range, Search, Suggestion }
-import ./helpers { older_json }
-
-const unit = Range { low: 0.0, high: 1.0 }
-const exact = Options { noise: 0.0, steepness: 1.0, look_ahead: true }
-const without_looking_ahead = Options { ..exact, look_ahead: false }
-const nothing = Held { trials: 0, results: 0 }
-
-// The values of trials 1 to 7, in a search that looks ahead and has had no results.
-const first_seven: List<F64> = [0.5, 0.25, 0.75, 0.125, 0.625, 0.375, 0.875]
-
-fn with_trials_out(count: Size, options: Options = exact) -> Search {
-  var search = Search.new([unit], options)
-  for _ in 0..count { _ = search.suggest() }
-  search
-}
-
-fn report_all(edit search: Search, ids: [Int]) {
-  for id in ids { search.report(id, 1.0 - (first_seven[id - 1] - 0.375).abs()) }
-}
-
-fn waiting_values(search: Search) -> List<(Int, F64)> {
-  search.waiting().map(trial => (trial.id, trial.values[0]))
+import ./helpers {
+  Format, NoiseLevel, exact, exact_ahead, first_seven, nothing_held, older_json, read_back,
+  read_edited, report_all, unit, waiting_values, with_trials_out,
 }
 
 test "a late reward releases the results that were held below its trial" {
-  var search = with_trials_out(7)
+  var search = with_trials_out(7, exact_ahead)
   search.cancel(2)
   report_all(edit search, [1, 3, 4, 5, 6, 7])
   expect search.boxes().size == 9 and search.held() == Held { trials: 2, results: 2 }
@@ -40,13 +21,13 @@ test "a late reward releases the results that were held below its trial" {
   expect search.boxes()[0].total.trials == 5 and search.boxes()[0].total.results == 4
 
   report_all(edit search, [2])
-  expect search.boxes().size == 15 and search.held() == nothing
+  expect search.boxes().size == 15 and search.held() == nothing_held
   expect search.best() is some(best) and best.values == [0.375]
   expect search.suggest() == Suggestion { id: 8, values: [0.3125] }
 }
 
 test "a reopened trial counts in its own box, even if that has been split" {
-  var search = with_trials_out(2, without_looking_ahead)
+  var search = with_trials_out(2, exact)
   expect waiting_values(search) == [(1, 0.5), (2, 0.5)]
   search.cancel(1)
   search.report(2, 0.875)
@@ -60,7 +41,7 @@ test "a reopened trial counts in its own box, even if that has been split" {
 }
 
 test "a trial from a planned box is held again, and uses no id" {
-  var search = with_trials_out(7)
+  var search = with_trials_out(7, exact_ahead)
   search.cancel(6)
   search.cancel(4)
   expect search.held().trials == 4
@@ -72,13 +53,13 @@ test "a trial from a planned box is held again, and uses no id" {
 
   search.cancel(6)
   search.reopen(6)
-  var uncanceled = with_trials_out(7)
+  var uncanceled = with_trials_out(7, exact_ahead)
   next = Suggestion { id: 8, values: [0.0625] }
   expect search.suggest() == next and uncanceled.suggest() == next
 }
 
 test "only a canceled trial can be reopened" {
-  var search = with_trials_out(3)
+  var search = with_trials_out(3, exact_ahead)
   report_all(edit search, [1])
   before = json.encode(search)
   expect search.reopen(0) fails :unknown_trial(0)
@@ -97,7 +78,7 @@ test "only a canceled trial can be reopened" {
 
 // Trial 2 has taken the place of trial 1, in a box that requires one result.
 fn with_one_replaced() -> Search {
-  var search = with_trials_out(1)
+  var search = with_trials_out(1, exact_ahead)
   search.cancel(1)
   expect search.suggest() == Suggestion { id: 2, values: [0.5] }
   search
@@ -121,24 +102,19 @@ test "a trial that was refused can be reopened once its box has room" {
 }
 
 test "a box that can't be halved always has room" {
-  var search = Search.new([Range { low: 2.0, high: 2.0 }], exact)
+  var search = Search.new([Range { low: 2.0, high: 2.0 }], exact_ahead)
   search.cancel(search.suggest().id)
   search.report(search.suggest().id, 0.0)
   search.reopen(1)
   expect search.boxes()[0].own.trials == 2
 }
 
-fn read_back(search: Search) -> Search {
-  if each(true, false) { return json.decode<Search>(json.encode(search)) }
-  bytes.try_decode<Search>(bytes.encode(search)) else panic("the bytes should be read")
-}
-
 // Both are from planned boxes, in which nothing is held.
 fn with_two_canceled() -> Search {
-  var search = with_trials_out(3)
+  var search = with_trials_out(3, exact_ahead)
   search.cancel(2)
   search.cancel(3)
-  expect search.held() == nothing
+  expect search.held() == nothing_held
   search
 }
 
@@ -149,7 +125,7 @@ fn expect_the_third_is_reopened(take search: Search) {
 }
 
 test "a trial can be reopened after a save and a read" {
-  expect_the_third_is_reopened(read_back(with_two_canceled()))
+  expect_the_third_is_reopened(read_back(with_two_canceled(), each(Format.all)))
 }
 
 fn read_sample(text: Str, hex: Str) -> Search {
@@ -219,12 +195,11 @@ test "a file with invalid canceled trials is refused" {
     (`"id":2,"box":1`, `"id":2,"box":7`),
     (`"held"`, `"unknown"`),
   )
-  expect roomy.contains(right)
-  expect json.try_decode<Search>(roomy.replace(right, wrong)) is none
+  expect read_edited(roomy, right, wrong) is none
 }
 
 test "a file is refused if a reported trial has been added to the canceled ones" {
-  var search = with_trials_out(2, without_looking_ahead)
+  var search = with_trials_out(2, exact)
   report_all(edit search, [1])
   search.cancel(2)
   var file = search.stand_in()
@@ -253,10 +228,8 @@ test "a canceled trial is settled if edited options take its box away" {
   expect search.reopen(2) fails :already_settled(2)
 }
 
-type Noise = Int where 0 <= it <= 3
-
 test "canceling a trial and reopening it straight away changes no later answer" (
-  noise: Noise,
+  noise: NoiseLevel,
   look_ahead: Bool,
   seed: u32,
 ) {
@@ -285,7 +258,7 @@ test "canceling a trial and reopening it straight away changes no later answer" 
 type Few = Int where 1 <= it <= 4
 
 test "edited options never move a canceled trial to other values" (
-  noise: Noise,
+  noise: NoiseLevel,
   min_results: Few,
   seed: u32,
 ) {
@@ -319,7 +292,7 @@ test "edited options never move a canceled trial to other values" (
 }
 
 test "a batch whose missing rewards all turn up ends as if none had been missing" {
-  var on_time = Search.new([unit], Options { ..exact, noise: 0.1 })
+  var on_time = Search.new([unit], Options { ..exact_ahead, noise: 0.1 })
   batch = List.filled_by(1000, _ => on_time.suggest())
   var late = copy on_time
   for trial in batch {
@@ -329,12 +302,12 @@ test "a batch whose missing rewards all turn up ends as if none had been missing
   }
 
   expect late.held().results > 0
-  late = read_back(late)
+  late = read_back(late, each(Format.all))
   for trial in batch.filter(trial => trial.id % 20 == 0) {
     late.reopen(trial.id)
     late.report(trial.id, 1.0 - (trial.values[0] - 0.3).abs())
   }
 
-  expect late.held() == nothing and late.boxes().size == on_time.boxes().size
+  expect late.held() == nothing_held and late.boxes().size == on_time.boxes().size
   expect late.best() == on_time.best() and late.suggest() == on_time.suggest()
 }

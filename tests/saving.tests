@@ -3,7 +3,7 @@ import codec
 import json
 import random
 import zoom { Held, Options, OutOfIds, Range, Search, Suggestion }
-import ./helpers { older_json }
+import ./helpers { Format, exact, older_json, read_back, read_edited, unit }
 
 // The root and its upper half have been split, and trial 2 is still out in the lower half.
 const saved = `{"ranges":[{"low":0,"high":8}],`
@@ -12,7 +12,7 @@ const saved = `{"ranges":[{"low":0,"high":8}],`
   + `{"box":2,"results":1,"average":0.5}],"waiting":[{"id":2,"box":1}]}`
 
 test "the saved form stays as it is" {
-  var search = Search.new([Range { low: 0.0, high: 8.0 }], Options { noise: 0.0, steepness: 1.0 })
+  var search = Search.new([Range { low: 0.0, high: 8.0 }], exact)
   search.report(search.suggest().id, 0.25)
   _ = search.suggest()
   search.report(search.suggest().id, 0.5)
@@ -28,7 +28,7 @@ test "a trial that was out can be reported after a restart" {
 }
 
 test "the trials that are out are listed, and can be canceled after a restart" {
-  ranges = [Range { low: 10.0, high: 50.0 }, Range { low: 0.0, high: 1.0 }]
+  ranges = [Range { low: 10.0, high: 50.0 }, unit]
   var search = Search.new(ranges, Options { noise: 0.5, steepness: 1.0 })
   expect search.waiting().is_empty()
   for _ in 0..2 { _ = search.suggest() }
@@ -45,12 +45,7 @@ test "the trials that are out are listed, and can be canceled after a restart" {
 
   expect search.waiting() == out
 
-  search = if each(true, false) {
-    json.decode<Search>(json.encode(search))
-  } else {
-    bytes.try_decode<Search>(bytes.encode(search)) else panic("the bytes should read back")
-  }
-
+  search = read_back(search, each(Format.all))
   expect search.waiting() == out
   for trial in search.waiting() { search.cancel(trial.id) }
   expect search.waiting().is_empty() and search.boxes()[0].total.trials == 1
@@ -121,8 +116,7 @@ test "a search that was saved with something held is read as it was" {
 
   // Bytes name every field, so they now have an empty list of canceled trials too.
   expect older_json(search) == held_json
-  expect bytes.try_decode<Search>(bytes.encode(search)) is some(again)
-    and older_json(again) == held_json
+  expect older_json(read_back(search, :as_bytes)) == held_json
   expect search.boxes().size == 3 and search.held() == Held { trials: 2, results: 1 }
   expect search.waiting().map(trial => trial.values[0]) == [2.0, 6.0, 5.0]
 
@@ -150,8 +144,7 @@ test "a file with invalid planned boxes or held trials is refused" {
     (`"id":5,"box":5`, `"id":5,"box":3`),
     (`"id":5,"box":5`, `"id":5,"box":11`),
   )
-  expect roomy.contains(right)
-  expect json.try_decode<Search>(roomy.replace(right, wrong)) is none
+  expect read_edited(roomy, right, wrong) is none
 }
 
 test "a real box's results can't be listed as held" {
@@ -183,12 +176,7 @@ test "a search that's saved and read at every step goes on just as one that isn'
   var kept = Search.new(ranges, Options { noise: 0.3, steepness: 1.0, look_ahead })
   var restarted = copy kept, rng = random.new(seed), out = List<Int>()
   for step in 0..60 {
-    restarted = if step % 2 == 0 {
-      json.decode<Search>(json.encode(restarted))
-    } else {
-      bytes.try_decode<Search>(bytes.encode(restarted)) else panic("the bytes should read back")
-    }
-
+    restarted = read_back(restarted, if step % 2 == 0 { :as_json } else { :as_bytes })
     expect restarted.boxes().map(box => box.total.average)
       == kept.boxes().map(box => box.total.average)
     expect restarted.best()?.values == kept.best()?.values and restarted.held() == kept.held()
@@ -224,8 +212,7 @@ test "a file with invalid options, counts, boxes or ids is refused" {
     (`"id":2`, `"id":4`),
     (`"box":1`, `"box":5`),
   )
-  expect saved.contains(right)
-  expect json.try_decode<Search>(saved.replace(right, wrong)) is none
+  expect read_edited(saved, right, wrong) is none
 }
 
 test "a search is refused if a box that was split has too few results, and others would shift" {
@@ -282,9 +269,9 @@ test "a changed file is refused, or has every trial where it was" (
       }
     }
 
-    if Search.from_stand_in(file) is some(read_back) {
-      expect places_of_trials(read_back) == places_of_trials(search)
-      expect read_back.waiting() == search.waiting() and read_back.held() == search.held()
+    if Search.from_stand_in(file) is some(opened) {
+      expect places_of_trials(opened) == places_of_trials(search)
+      expect opened.waiting() == search.waiting() and opened.held() == search.held()
     }
   }
 }
@@ -293,8 +280,8 @@ test "a file whose boxes now need fewer results is still read" (seed: u32) {
   search = search_in_progress(seed)
   var file = search.stand_in()
   file.options.noise = each(0.1, 0.05, 0.0)
-  expect Search.from_stand_in(file) is some(read_back)
-    and places_of_trials(read_back) == places_of_trials(search)
+  expect Search.from_stand_in(file) is some(opened)
+    and places_of_trials(opened) == places_of_trials(search)
 }
 
 test "more results than suggestions are refused, even when no trial is waiting" {
@@ -317,16 +304,11 @@ test "a search can still be saved once it has given out its last id" {
   expect search.suggest() fails OutOfIds {}
   expect json.encode(search) == before
 
-  search = if each(true, false) {
-    json.decode<Search>(before)
-  } else {
-    bytes.try_decode<Search>(bytes.encode(search)) else panic("the bytes should read back")
-  }
-
+  search = read_back(search, each(Format.all))
   expect search.suggest() fails OutOfIds {}
   search.report(last_id, 9.0)
   search.cancel(2)
-  expect json.decode<Search>(json.encode(search)).best()?.average == 9.0
+  expect read_back(search, :as_json).best()?.average == 9.0
 }
 
 test "the most results that a box can have are saved and read back" {
@@ -335,7 +317,7 @@ test "the most results that a box can have are saved and read back" {
     .replace(`"box":0,"results":1`, `"box":0,"results":72057594037927934`)
   var search = json.decode<Search>(nearly_full)
   search.report(2, 1.0)
-  expect json.decode<Search>(json.encode(search)).boxes()[0].total.results == 1 << 56
-  expect bytes.try_decode<Search>(bytes.encode(search))?.best()?.average == search.best()?.average
+  expect read_back(search, :as_json).boxes()[0].total.results == 1 << 56
+  expect read_back(search, :as_bytes).best()?.average == search.best()?.average
   expect json.try_decode<Search>(nearly_full.replace("927934", "927935")) is none
 }
