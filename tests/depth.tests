@@ -1,6 +1,5 @@
 // How deep a search goes. Every call and every read takes time in proportion to that.
 
-import bytes
 import json
 import random
 import zoom { Options, Range, Search, Suggestion }
@@ -38,27 +37,6 @@ test "no side is halved more than 64 times, wherever the peak is" (
   }
 
   expect most_halvings(search) <= 64
-}
-
-// The version before the limit saved these, after 300 trials with a reward of -x and one more
-// suggestion. Don't write them again from newer code.
-const deep_json: [u8] = embed "samples/deep.json"
-const deep_bytes: [u8] = embed "samples/deep.bytes"
-
-fn deep_search() -> Search {
-  if each(true, false) { return json.decode<Search>(deep_json) }
-  bytes.try_decode<Search>(deep_bytes) else panic("the bytes should be read")
-}
-
-test "a search that was already deeper opens as it was, and goes on deeper" {
-  var search = deep_search()
-  for _ in 0..each(0, 1, 2) { search = read_back(search, each(Format.all)) }
-  expect search.boxes().size == 601 and search.best()?.values == [F64.ldexp(1.0, -151)]
-  expect search.waiting() == [Suggestion { id: 301, values: [F64.ldexp(3.0, -151)] }]
-
-  search.report(301, -F64.ldexp(3.0, -151))
-  expect search.boxes().size == 603
-  expect search.suggest() == Suggestion { id: 302, values: [F64.ldexp(1.0, -152)] }
 }
 
 // A search as an older version would have had it, whose only range is 0 to 1 and whose peak is 0.

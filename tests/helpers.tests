@@ -62,6 +62,21 @@ pub fn with_seven_out() -> Search {
   search
 }
 
+// Both are from planned boxes, in which nothing is held.
+pub fn with_two_canceled() -> Search {
+  var search = with_trials_out(3, exact_ahead)
+  search.cancel(2)
+  search.cancel(3)
+  expect search.held() == nothing_held
+  search
+}
+
+pub fn expect_the_third_is_reopened(take search: Search) {
+  search.reopen(3)
+  expect waiting_values(search) == [(1, 0.5), (3, 0.75)] and search.held().trials == 1
+  expect search.suggest() == Suggestion { id: 4, values: [0.25] }
+}
+
 pub type Format = as_json | as_bytes
 
 // Saves a search and reads it again, and expects it to show the same as it did.

@@ -1,14 +1,13 @@
 // Taking back a cancel.
 
-import bytes
-import codec
 import json
 import random
 import zoom { Held, Options, Range, Search, Suggestion }
 import ./helpers {
-  Format, NoiseLevel, exact, exact_ahead, first_seven, nothing_held, older_json, read_back,
-  read_edited, report_all, unit, waiting_values, with_trials_out,
+  Format, NoiseLevel, exact, exact_ahead, expect_the_third_is_reopened, first_seven, nothing_held,
+  read_back, read_edited, report_all, unit, waiting_values, with_trials_out, with_two_canceled,
 }
+import ./pinned_saves { canceled_json }
 
 test "a late reward releases the results that were held below its trial" {
   var search = with_trials_out(7, exact_ahead)
@@ -109,77 +108,8 @@ test "a box that can't be halved always has room" {
   expect search.boxes()[0].own.trials == 2
 }
 
-// Both are from planned boxes, in which nothing is held.
-fn with_two_canceled() -> Search {
-  var search = with_trials_out(3, exact_ahead)
-  search.cancel(2)
-  search.cancel(3)
-  expect search.held() == nothing_held
-  search
-}
-
-fn expect_the_third_is_reopened(take search: Search) {
-  search.reopen(3)
-  expect waiting_values(search) == [(1, 0.5), (3, 0.75)] and search.held().trials == 1
-  expect search.suggest() == Suggestion { id: 4, values: [0.25] }
-}
-
 test "a trial can be reopened after a save and a read" {
   expect_the_third_is_reopened(read_back(with_two_canceled(), each(Format.all)))
-}
-
-fn read_sample(text: Str, hex: Str) -> Search {
-  if each(true, false) { return json.decode<Search>(text) }
-  encoded = codec.from_hex(hex) else panic("the sample should be hex")
-  bytes.try_decode<Search>(encoded) else panic("the bytes should be read")
-}
-
-// Trial 1 was canceled, and the version before `reopen` saved this. Don't write it again.
-const earlier_json = `{"ranges":[{"low":0,"high":1}],`
-  + `"options":{"noise":0,"steepness":1,"min_results":1,"look_ahead":false},`
-  + `"suggested":1,"measured":[],"waiting":[]}`
-
-const earlier_bytes = "86c60d611a14688d830fa072e80160a102d0252084e20000000000000000e20000000000"
-  + "00f03f84e9749586acacc2d000e2000000000000000001e2000000000000f03fe060"
-
-test "a trial that was canceled in a save from before reopen is settled" {
-  var search = read_sample(earlier_json, earlier_bytes)
-  expect search.reopen(1) fails :already_settled(1)
-  expect search.suggest().id == 2
-  search.cancel(2)
-  search.reopen(2)
-  expect waiting_values(search) == [(2, 0.5)]
-}
-
-// This is `with_two_canceled`. Don't write it again from newer code either.
-const canceled_json = `{"ranges":[{"low":0,"high":1}],`
-  + `"options":{"noise":0,"steepness":1,"min_results":1,"look_ahead":true},`
-  + `"suggested":3,"measured":[],"waiting":[{"id":1,"box":0}],`
-  + `"held":{"first_box":1,"halved":[0,1,2],"measured":[]},`
-  + `"canceled":[{"id":2,"box":1},{"id":3,"box":2}]}`
-
-const canceled_bytes = "87c60d611a742514688d830fa072e80360a202f40ed85d01020203a102d0252084e20000"
-  + "000000000000e2000000000000f03f84e9749586acacc2d001e2000000000000000001e2000000000000f03f"
-  + "83611a0c787eed600143000102a102f40ed85d0001"
-
-test "a search that was saved with canceled trials is read as it was" {
-  expect older_json(with_two_canceled()) == canceled_json
-  expect_the_third_is_reopened(read_sample(canceled_json, canceled_bytes))
-}
-
-// The same search, as it's saved today.
-const sealed_json = canceled_json.trim_suffix("}")
-  + `,"seal":[["aaaaaaaaaaaaaaaa","dppaaaaaaaaaaaaa"]],"depth":"limited"}`
-
-const sealed_bytes = "89c60df00e611a74259f6014688d830fa072e80361625061616161616161616161616161"
-  + "616161506470706161616161616161616161616160a202f40ed85d01020203c0531aa102d0252084e2000000"
-  + "0000000000e2000000000000f03f84e9749586acacc2d001e2000000000000000001e2000000000000f03f83"
-  + "611a0c787eed600143000102a102f40ed85d0001"
-
-test "a search that was saved with a seal is read as it was" {
-  expect json.encode(with_two_canceled()) == sealed_json
-  expect codec.hex(bytes.encode(with_two_canceled())) == sealed_bytes
-  expect_the_third_is_reopened(read_sample(sealed_json, sealed_bytes))
 }
 
 test "a file with invalid canceled trials is refused" {

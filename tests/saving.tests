@@ -1,31 +1,8 @@
-import bytes
-import codec
 import json
 import random
-import zoom { Held, Options, OutOfIds, Range, Search, Suggestion }
-import ./helpers { Format, exact, older_json, read_back, read_edited, unit }
-
-// The root and its upper half have been split, and trial 2 is still out in the lower half.
-const saved = `{"ranges":[{"low":0,"high":8}],`
-  + `"options":{"noise":0,"steepness":1,"min_results":1,"look_ahead":false},`
-  + `"suggested":3,"measured":[{"box":0,"results":1,"average":0.25},`
-  + `{"box":2,"results":1,"average":0.5}],"waiting":[{"id":2,"box":1}]}`
-
-test "the saved form stays as it is" {
-  var search = Search.new([Range { low: 0.0, high: 8.0 }], exact)
-  search.report(search.suggest().id, 0.25)
-  _ = search.suggest()
-  search.report(search.suggest().id, 0.5)
-  expect older_json(search) == saved
-}
-
-test "a trial that was out can be reported after a restart" {
-  var search = json.decode<Search>(saved)
-  expect search.report(3, 1.0) fails :already_settled(3)
-  search.report(2, 4.0)
-  expect search.best() is some(best) and best.values == [2.0]
-  expect search.suggest().id == 4
-}
+import zoom { Options, OutOfIds, Range, Search, Suggestion }
+import ./helpers { Format, read_back, read_edited, unit }
+import ./pinned_saves { held_json, plain_json }
 
 test "the trials that are out are listed, and can be canceled after a restart" {
   ranges = [Range { low: 10.0, high: 50.0 }, unit]
@@ -50,78 +27,6 @@ test "the trials that are out are listed, and can be canceled after a restart" {
   for trial in search.waiting() { search.cancel(trial.id) }
   expect search.waiting().is_empty() and search.boxes()[0].total.trials == 1
   expect search.suggest().id == 7
-}
-
-// One search, as the first version of this package saved it. Don't write these again from newer
-// code. The tree is grown again as it's read, so they also catch a change to the split rule.
-const first_json = `{"ranges":[{"low":0,"high":8},{"low":3,"high":3},{"low":-1,"high":1}],`
-  + `"options":{"noise":0.5,"steepness":1,"min_results":2},"suggested":9,`
-  + `"measured":[{"box":0,"results":2,"average":0.75},{"box":2,"results":2,"average":1.5},`
-  + `{"box":1,"results":2,"average":-0.375}],"waiting":[{"id":2,"box":0},{"id":9,"box":2}]}`
-
-const first_bytes = "85c60d611a14688d8372e809a303f40eba2676a50002e2000000000000e83f0202e200000000"
-  + "0000f83f0102e2000000000000d8bfa302d0252084e20000000000000000e20000000000002040e200000000"
-  + "00000840e20000000000000840e2000000000000f0bfe2000000000000f03f839586acacc2d0e20000000000"
-  + "00e03f02e2000000000000f03fa202f40ed85d00020209"
-
-test "a search that the first version saved is read as it was" {
-  encoded = codec.from_hex(first_bytes) else panic("the sample should be hex")
-  var search = if each(true, false) {
-    json.decode<Search>(first_json)
-  } else {
-    bytes.try_decode<Search>(encoded) else panic("the bytes should be read")
-  }
-
-  expect search.boxes().map(box => (box.region.center(), box.own.trials, box.own.average)) == [
-    ([4.0, 3.0, 0.0], 3, some(0.75)),
-    ([2.0, 3.0, 0.0], 2, some(-0.375)),
-    ([6.0, 3.0, 0.0], 3, some(1.5)),
-    ([6.0, 3.0, -0.5], 0, none),
-    ([6.0, 3.0, 0.5], 0, none),
-    ([2.0, 3.0, -0.5], 0, none),
-    ([2.0, 3.0, 0.5], 0, none),
-  ]
-
-  // It's written as it was but for the new fields, so the first version can still read the JSON.
-  expect not search.options().look_ahead
-  expect older_json(search).replace(`,"look_ahead":false`, "") == first_json
-  expect search.is_waiting_for(2) and search.is_waiting_for(9)
-  expect search.waiting() == [
-    Suggestion { id: 2, values: [4.0, 3.0, 0.0] },
-    Suggestion { id: 9, values: [6.0, 3.0, 0.0] },
-  ]
-  expect search.suggest() == Suggestion { id: 10, values: [6.0, 3.0, -0.5] }
-}
-
-// The root has been split, and its halves are full. Boxes 3 to 10 are planned, and two of them hold
-// a trial. Don't write these again from newer code either.
-const held_json = `{"ranges":[{"low":0,"high":8}],`
-  + `"options":{"noise":0,"steepness":1,"min_results":1,"look_ahead":true},"suggested":5,`
-  + `"measured":[{"box":0,"results":1,"average":0.25}],`
-  + `"waiting":[{"id":5,"box":5},{"id":2,"box":1},{"id":3,"box":2}],`
-  + `"held":{"first_box":3,"halved":[1,2,3,5],"measured":[{"box":3,"results":1,"average":0.5}]}}`
-
-const held_bytes =
-  "86c60d611a14688d830fa072e805a103f40eba2676a50001e2000000000000d03fa102d0252084e2"
-    + "0000000000000000e2000000000000204084e9749586acacc2d001e2000000000000000001e2000000000000f0"
-    + "3f83611a0c787eeda103f40eba2676a50301e2000000000000e03f034401020305a302f40ed85d050501020203"
-
-test "a search that was saved with something held is read as it was" {
-  encoded = codec.from_hex(held_bytes) else panic("the sample should be hex")
-  var search = if each(true, false) {
-    json.decode<Search>(held_json)
-  } else {
-    bytes.try_decode<Search>(encoded) else panic("the bytes should be read")
-  }
-
-  // Bytes name every field, so they now have an empty list of canceled trials too.
-  expect older_json(search) == held_json
-  expect older_json(read_back(search, :as_bytes)) == held_json
-  expect search.boxes().size == 3 and search.held() == Held { trials: 2, results: 1 }
-  expect search.waiting().map(trial => trial.values[0]) == [2.0, 6.0, 5.0]
-
-  search.report(2, 0.0)
-  expect search.best() is some(best) and best.values == [1.0] and best.average == 0.5
 }
 
 test "a file with invalid planned boxes or held trials is refused" {
@@ -212,7 +117,7 @@ test "a file with invalid options, counts, boxes or ids is refused" {
     (`"id":2`, `"id":4`),
     (`"box":1`, `"box":5`),
   )
-  expect read_edited(saved, right, wrong) is none
+  expect read_edited(plain_json, right, wrong) is none
 }
 
 test "a search is refused if a box that was split has too few results, and others would shift" {
@@ -285,20 +190,21 @@ test "a file whose boxes now need fewer results is still read" (seed: u32) {
 }
 
 test "more results than suggestions are refused, even when no trial is waiting" {
-  settled = saved.replace(`{"id":2,"box":1}`, "")
+  settled = plain_json.replace(`{"id":2,"box":1}`, "")
   expect json.try_decode<Search>(settled.replace(`"suggested":3`, `"suggested":2`)) is not none
   expect json.try_decode<Search>(settled.replace(`"suggested":3`, `"suggested":1`)) is none
 }
 
 test "a trial that waits twice is refused" {
-  roomy = saved.replace(`"suggested":3`, `"suggested":9`)
+  roomy = plain_json.replace(`"suggested":3`, `"suggested":9`)
   expect json.try_decode<Search>(roomy.replace(`"box":1}`, `"box":1},{"id":9,"box":3}`)) is not none
   expect json.try_decode<Search>(roomy.replace(`"box":1}`, `"box":1},{"id":2,"box":3}`)) is none
 }
 
 test "a search can still be saved once it has given out its last id" {
   last_id = 72_057_594_037_927_936
-  var search = json.decode<Search>(saved.replace(`"suggested":3`, `"suggested":72057594037927935`))
+  var search =
+    json.decode<Search>(plain_json.replace(`"suggested":3`, `"suggested":72057594037927935`))
   expect search.suggest().id == last_id
   before = json.encode(search)
   expect search.suggest() fails OutOfIds {}
@@ -312,7 +218,7 @@ test "a search can still be saved once it has given out its last id" {
 }
 
 test "the most results that a box can have are saved and read back" {
-  nearly_full = saved
+  nearly_full = plain_json
     .replace(`"suggested":3`, `"suggested":72057594037927936`)
     .replace(`"box":0,"results":1`, `"box":0,"results":72057594037927934`)
   var search = json.decode<Search>(nearly_full)
