@@ -62,6 +62,21 @@ pub fn with_seven_out() -> Search {
   search
 }
 
+pub fn with_one_canceled() -> Search {
+  var search = with_seven_out()
+  search.cancel(2)
+  report_all(edit search, [1, 3, 4, 5, 6, 7])
+  search
+}
+
+pub fn with_two_held_results() -> Search {
+  var search = Search.new([unit], exact_ahead)
+  _ = suggest_values(edit search, 3)
+  search.report(2, 0.0)
+  search.report(3, 1.0)
+  search
+}
+
 // Both are from planned boxes, in which nothing is held.
 pub fn with_two_canceled() -> Search {
   var search = with_trials_out(3, exact_ahead)
@@ -89,12 +104,6 @@ pub fn read_back(search: Search, format: Format) -> Search {
   expect restored.options() == search.options() and restored.boxes() == search.boxes()
   expect restored.waiting() == search.waiting() and restored.held() == search.held()
   restored
-}
-
-// Reads a save's JSON with some of its text replaced.
-pub fn read_edited(text: Str, before: Str, after: Str) -> Search? {
-  expect text.contains(before)
-  json.try_decode<Search>(text.replace(before, after))
 }
 
 // A search's JSON, with only the fields that the version before seals and the limit on halvings

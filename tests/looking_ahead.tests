@@ -1,11 +1,10 @@
 // Batches of trials, with and without `look_ahead`.
 
-import json
 import random
 import zoom { Held, Options, Range, Search, Suggestion }
 import ./helpers {
-  Format, NoiseLevel, exact, exact_ahead, nothing_held, older_json, outline_of_best, read_back,
-  read_edited, report_all, reward_at, suggest_values, unit, waiting_values, with_seven_out,
+  Format, NoiseLevel, exact_ahead, nothing_held, outline_of_best, read_back, report_all, reward_at,
+  suggest_values, unit, waiting_values, with_one_canceled, with_seven_out, with_two_held_results,
 }
 
 fn trials_by_box(search: Search) -> List<Int> { search.boxes().map(box => box.total.trials) }
@@ -35,13 +34,6 @@ test "held results don't count until one report splits every box that has them" 
   expect search.held() == nothing_held and outline_of_best(search) == (0.375, 0.25, 0.5, 1.0, 1)
 }
 
-fn with_one_canceled() -> Search {
-  var search = with_seven_out()
-  search.cancel(2)
-  report_all(edit search, [1, 3, 4, 5, 6, 7])
-  search
-}
-
 fn expect_the_gap_is_filled(take search: Search) {
   expect search.boxes().size == 9 and search.held() == Held { trials: 2, results: 2 }
   expect outline_of_best(search) is some((center, low, high, average, results))
@@ -58,14 +50,6 @@ test "results stay held below a canceled trial, until its box is measured again"
   expect_the_gap_is_filled(with_one_canceled())
 }
 
-fn with_two_held_results() -> Search {
-  var search = Search.new([unit], exact_ahead)
-  _ = suggest_values(edit search, 3)
-  search.report(2, 0.0)
-  search.report(3, 1.0)
-  search
-}
-
 fn expect_it_goes_to_the_upper_half(take search: Search) {
   expect suggest_values(edit search, 4) == [0.625, 0.875, 0.5625, 0.8125]
   expect search.boxes().size == 1 and search.held() == Held { trials: 6, results: 2 }
@@ -77,40 +61,6 @@ test "held results steer" { expect_it_goes_to_the_upper_half(with_two_held_resul
 test "what's held is saved, and goes on as it would have" {
   expect_the_gap_is_filled(read_back(with_one_canceled(), each(Format.all)))
   expect_it_goes_to_the_upper_half(read_back(with_two_held_results(), each(Format.all)))
-}
-
-test "the option can only be edited to off if nothing is held" {
-  (on, off) = (`"look_ahead":true`, `"look_ahead":false`)
-  for search in [with_one_canceled(), with_two_held_results(), with_seven_out()] {
-    expect read_edited(json.encode(search), on, off) is none
-  }
-
-  var search = with_seven_out()
-  for id in 2..=7 { search.cancel(id) }
-  expect read_edited(json.encode(search), on, off)?.waiting() == search.waiting()
-}
-
-test "the option can only be edited to on if no box has more trials than it requires" {
-  (on, off) = (`"look_ahead":true`, `"look_ahead":false`)
-  var search = Search.new([unit], exact)
-  _ = search.suggest()
-  expect read_edited(json.encode(search), off, on) is not none
-
-  _ = search.suggest()
-  for id in 1..=each(0, 1, 2) { search.report(id, 0.0) }
-  expect read_edited(json.encode(search), off, on) is none
-}
-
-test "a trial can't be held in a box that the ranges don't have" {
-  search = if each(true, false) { with_seven_out() } else { with_one_canceled() }
-
-  // Only an older save gets this far with other ranges.
-  text = older_json(search)
-  expect json.try_decode<Search>(text.replace(`"high":1`, `"high":2`))?.held() == search.held()
-
-  // The first has no halves, and the second has halves but no quarters.
-  too_narrow = each(`"high":0`, `"high":1e-323`)
-  expect json.try_decode<Search>(text.replace(`"high":1`, too_narrow)) is none
 }
 
 test "a planned box takes as many trials as it will require results" {

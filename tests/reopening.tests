@@ -5,9 +5,8 @@ import random
 import zoom { Held, Options, Range, Search, Suggestion }
 import ./helpers {
   Format, NoiseLevel, exact, exact_ahead, expect_the_third_is_reopened, first_seven, nothing_held,
-  read_back, read_edited, report_all, unit, waiting_values, with_trials_out, with_two_canceled,
+  read_back, report_all, unit, waiting_values, with_trials_out, with_two_canceled,
 }
-import ./pinned_saves { canceled_json }
 
 test "a late reward releases the results that were held below its trial" {
   var search = with_trials_out(7, exact_ahead)
@@ -112,52 +111,6 @@ test "a trial can be reopened after a save and a read" {
   expect_the_third_is_reopened(read_back(with_two_canceled(), each(Format.all)))
 }
 
-test "a file with invalid canceled trials is refused" {
-  roomy = canceled_json
-    .replace(`"suggested":3`, `"suggested":9`)
-    .replace(`"look_ahead":true`, each(`"look_ahead":true`, `"look_ahead":false`))
-  expect json.try_decode<Search>(roomy) is not none
-  (right, wrong) = each(
-    (`"id":2`, `"id":1`),  // It's waiting too.
-    (`"id":2`, `"id":3`),
-    (`"id":2`, `"id":0`),
-    (`"id":2`, `"id":10`),
-    (`"id":2,"box":1`, `"id":2,"box":7`),
-    (`"held"`, `"unknown"`),
-  )
-  expect read_edited(roomy, right, wrong) is none
-}
-
-test "a file is refused if a reported trial has been added to the canceled ones" {
-  var search = with_trials_out(2, exact)
-  report_all(edit search, [1])
-  search.cancel(2)
-  var file = search.stand_in()
-  file.canceled.push(zoom.Canceled { id: 1, box: 0 })
-  expect Search.from_stand_in(file) is none
-}
-
-test "with the option edited to off, only the trials from real boxes can be reopened" {
-  var search = with_two_canceled()
-  search.cancel(1)
-  var file = search.stand_in()
-  file.options.look_ahead = false
-  search = Search.from_stand_in(file) else panic("nothing is held, so it should be read")
-  search.reopen(1)
-  report_all(edit search, [1])
-  expect search.reopen(each(2, 3)) fails :already_settled(_)
-}
-
-test "a canceled trial is settled if edited options take its box away" {
-  var search = with_trials_out(1, Options { ..exact, look_ahead: each(true, false) })
-  report_all(edit search, [1])
-  search.cancel(search.suggest().id)
-  var file = search.stand_in()
-  file.options.min_results = 2
-  search = Search.from_stand_in(file) else panic("no trial would move, so it should be read")
-  expect search.reopen(2) fails :already_settled(2)
-}
-
 test "canceling a trial and reopening it straight away changes no later answer" (
   noise: NoiseLevel,
   look_ahead: Bool,
@@ -182,42 +135,6 @@ test "canceling a trial and reopening it straight away changes no later answer" 
 
     expect undone.waiting() == plain.waiting() and undone.held() == plain.held()
     expect undone.boxes() == plain.boxes() and undone.best() == plain.best()
-  }
-}
-
-type Few = Int where 1 <= it <= 4
-
-test "edited options never move a canceled trial to other values" (
-  noise: NoiseLevel,
-  min_results: Few,
-  seed: u32,
-) {
-  options = Options { noise: 0.1, steepness: 1.0, look_ahead: each(true, false) }
-  var search = Search.new([unit], options), rng = random.new(seed), canceled = List<Suggestion>()
-  for _ in 0..rng.below(8) {
-    for trial in List.filled_by(4, _ => search.suggest()) {
-      if rng.chance(0.6) {
-        search.report(trial.id, rng.float())
-      } else {
-        search.cancel(trial.id)
-        canceled.push(trial)
-      }
-    }
-  }
-
-  var file = search.stand_in()
-  file.options = Options {
-    noise: F64(noise) / 20.0,
-    steepness: 1.0,
-    min_results,
-    look_ahead: each(true, false),
-  }
-
-  edited = Search.from_stand_in(file) else return
-  for trial in canceled {
-    var reopened = copy edited
-    reopened.reopen(trial.id) catch _ { continue }
-    expect reopened.waiting() == [trial]
   }
 }
 
