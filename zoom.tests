@@ -1,4 +1,5 @@
-import ./tests/helpers { outline_of_best, unit }
+import json
+import ./tests/helpers { exact, outline_of_best, reward_at, unit }
 
 const usual = Options { noise: 0.5, steepness: 1.0 }
 
@@ -6,6 +7,14 @@ test "a search refuses ranges and options that make no sense" {
   expect Search.new([], usual) fails :no_ranges
   expect Search.new([unit, Range { low: 2.0, high: 1.0 }], usual) fails :invalid_range(1)
   expect Search.new([unit], Options { ..usual, noise: -1.0 }) fails :invalid_option(:noise)
+}
+
+test "a refusal blames the first bad range, and then the first bad option" {
+  bad = Options { noise: -1.0, steepness: 0.0, min_results: 0 }
+  ranges = [unit, Range { low: 2.0, high: 1.0 }, Range { low: 0.0, high: F64.infinity() }]
+  expect Search.new(ranges, bad) fails :invalid_range(1)
+  expect Search.new([unit], bad) fails :invalid_option(:noise)
+  expect Search.new([unit], Options { ..bad, noise: 0.0 }) fails :invalid_option(:steepness)
 }
 
 test "it starts in the middle, and then tries each half" {
@@ -52,6 +61,19 @@ test "a reward that isn't finite leaves the trial waiting" {
   expect search.report(id, bad) fails :reward_not_finite(1)
   search.report(id, 2.0)
   expect search.boxes()[0].total.average == 2.0
+}
+
+test "a report's id is judged before its reward, and no refusal changes the search" {
+  var search = Search.new([unit], exact)
+  search.report(search.suggest().id, reward_at(0.5))
+  for _ in 0..2 { _ = search.suggest() }
+  search.cancel(2)
+  before = json.encode(search)
+  expect search.report(1, F64.nan()) fails :already_settled(1)
+  expect search.report(2, F64.nan()) fails :already_settled(2)
+  expect search.report(3, F64.nan()) fails :reward_not_finite(3)
+  expect search.report(4, F64.nan()) fails :unknown_trial(4)
+  expect json.encode(search) == before
 }
 
 test "a canceled trial no longer counts, and can't be reported" {
@@ -129,6 +151,16 @@ test "the more noise there is, the fewer boxes are passed over" {
   noisy = search_of_a_steep_peak(0.4)
   expect outline_of_best(noisy) == (0.375, 0.25, 0.5, -0.25, 1)
   expect outline_of_best(search_of_a_steep_peak(0.5)) == (0.0625, 0.0, 0.125, -0.875, 1)
+}
+
+test "canceled trials count in t, which widens the intervals once it doubles" {
+  var search = search_of_a_steep_peak(0.25)
+  expect outline_of_best(search) == (0.25, 0.0, 0.5, -0.09375, 4)
+  for _ in 0..9 { search.cancel(search.suggest().id) }
+  expect outline_of_best(search) == (0.25, 0.0, 0.5, -0.09375, 4)
+
+  search.cancel(search.suggest().id)
+  expect outline_of_best(search) == (0.375, 0.25, 0.5, -0.25, 1)
 }
 
 test "a refusal says what was wrong" {

@@ -3,7 +3,9 @@
 import json
 import random
 import zoom { Options, Range, Search, Suggestion }
-import ./helpers { Format, exact, older_json, read_back, unit, without_limit }
+import ./helpers {
+  Format, exact, exact_ahead, nothing_held, older_json, read_back, unit, without_limit,
+}
 
 fn run(edit search: Search, trials: Int, peak: [F64]) {
   for _ in 0..trials {
@@ -37,6 +39,23 @@ test "no side is halved more than 64 times, wherever the peak is" (
   }
 
   expect most_halvings(search) <= 64
+}
+
+test "a box at the limit is never full, so it takes a whole batch and a reopened trial" {
+  var search = Search.new([unit], exact_ahead)
+  run(edit search, 300, [0.0])
+  expect search.boxes().size == 255
+
+  lowest = F64.ldexp(1.0, -65)
+  for id in 301..=305 {
+    expect search.suggest() == Suggestion { id, values: [lowest] }
+  }
+
+  expect search.held() == nothing_held
+
+  search.cancel(301)
+  expect search.suggest() == Suggestion { id: 306, values: [lowest] }
+  expect search.reopen(301) succeeds
 }
 
 // A search as an older version would have had it, whose only range is 0 to 1 and whose peak is 0.

@@ -4,10 +4,11 @@
 import bytes
 import json
 import random
-import zoom { Options, Range, Search, Suggestion }
+import zoom { Held, Options, Range, Search, Suggestion }
 import ./helpers {
-  Ends, Finite, NoiseLevel, exact, older_json, ranges_of, report_all, reward_at, unit,
-  with_one_canceled, with_seven_out, with_trials_out, with_two_canceled, with_two_held_results,
+  Ends, Finite, NoiseLevel, exact, older_json, ranges_of, report_all, reward_at, suggest_values,
+  unit, waiting_values, with_one_canceled, with_seven_out, with_trials_out, with_two_canceled,
+  with_two_held_results,
 }
 import ./pinned_saves { canceled_json, held_json, plain_json }
 
@@ -38,6 +39,15 @@ fn saved_with_the_eighth_out() -> Text {
 test "a save is refused if either end of its range is edited" {
   (right, wrong) = each((`"high":1`, `"high":2`), (`"low":0`, `"low":-1`))
   expect read_edited(saved_with_the_eighth_out(), right, wrong) is none
+}
+
+test "a save whose seal is deleted opens, and is sealed when it's saved again" {
+  text = saved_with_the_eighth_out()
+  seal = `,"seal":[["aaaaaaaaaaaaaaaa","dppaaaaaaaaaaaaa"]]`
+  search = read_edited(text, seal, "") else panic("it should be read as an older save")
+  expect waiting_values(search) == [(8, 0.625)]
+  expect json.encode(search) == text
+  expect read_edited(json.encode(search), `"high":1`, `"high":2`) is none
 }
 
 const two_ranges: List<Range> = [unit, Range { low: 0.0, high: 10.0 }]
@@ -172,6 +182,16 @@ test "look_ahead can only be edited to on if no box has more trials than it requ
   _ = search.suggest()
   for id in 1..=each(0, 1, 2) { search.report(id, 0.0) }
   expect read_edited(json.encode(search), off, on) is none
+}
+
+test "with look_ahead edited to on, the next batch goes into planned boxes" {
+  text = json.encode(search_after(3, [unit]))
+  var search = json.decode<Search>(text)
+  expect suggest_values(edit search, 6) == [0.125, 0.375, 0.625, 0.875, 0.125, 0.375]
+
+  search = read_edited(text, `"look_ahead":false`, `"look_ahead":true`) else panic("it should open")
+  expect suggest_values(edit search, 6) == [0.125, 0.375, 0.625, 0.875, 0.0625, 0.3125]
+  expect search.boxes().size == 7 and search.held() == Held { trials: 2, results: 0 }
 }
 
 test "with look_ahead edited to off, only the trials from real boxes can be reopened" {
@@ -313,7 +333,7 @@ test "edited options never move a canceled trial to other values" (
   }
 }
 
-// Damaged lists of boxes and trials.
+// Edited lists of boxes and trials.
 
 test "a file with invalid options, counts, boxes or ids is refused" {
   (right, wrong) = each(
@@ -397,4 +417,28 @@ test "a file is refused if a reported trial has been added to the canceled ones"
   var file = search.stand_in()
   file.canceled.push(zoom.Canceled { id: 1, box: 0 })
   expect Search.from_stand_in(file) is none
+}
+
+test "the order of the waiting and of the canceled trials means nothing" {
+  var search = with_seven_out()
+  for id in [2, 5] { search.cancel(id) }
+  search.report(1, 0.5)
+  search.report(4, 1.0)
+  var file = search.stand_in()
+  file.waiting.reverse()
+  file.canceled.reverse()
+  search = json.decode<Search>(json.encode(file))
+  expect waiting_values(search) == [(3, 0.75), (6, 0.375), (7, 0.875)]
+  expect search.held() == Held { trials: 3, results: 1 }
+
+  for id in [5, 2] { search.reopen(id) }
+  expect search.held().trials == 4
+  expect search.suggest() == Suggestion { id: 8, values: [0.0625] }
+}
+
+// Box 1 is halved twice, so the list breaks off after the boxes that the canceled trials came from.
+test "if the planned boxes can't all be grown again, the canceled trials in them are settled" {
+  var search = read_edited(canceled_json, "[0,1,2]", "[0,1,1]") else panic("nothing is held")
+  expect waiting_values(search) == [(1, 0.5)]
+  expect search.reopen(each(2, 3)) fails :already_settled(_)
 }

@@ -5,7 +5,8 @@ import random
 import zoom { Held, Options, Range, Search, Suggestion }
 import ./helpers {
   Format, NoiseLevel, exact, exact_ahead, expect_the_third_is_reopened, first_seven, nothing_held,
-  read_back, report_all, unit, waiting_values, with_trials_out, with_two_canceled,
+  outline_of_best, read_back, report_all, reward_at, suggest_values, unit, waiting_values,
+  with_trials_out, with_two_canceled,
 }
 
 test "a late reward releases the results that were held below its trial" {
@@ -109,6 +110,23 @@ test "a box that can't be halved always has room" {
 
 test "a trial can be reopened after a save and a read" {
   expect_the_third_is_reopened(read_back(with_two_canceled(), each(Format.all)))
+}
+
+test "a trial whose box has become real since it was canceled is reopened there" {
+  var search = Search.new([unit], Options { ..exact_ahead, min_results: 2 })
+  values = suggest_values(edit search, 6)
+  expect values == [0.5, 0.5, 0.25, 0.75, 0.25, 0.75]
+  search.cancel(3)
+  for id in [1, 2, 4, 5, 6] { search.report(id, reward_at(values[id - 1])) }
+  expect search.boxes().size == 5
+  expect search.best() is some(best) and best.values == [0.5] and best.results == 5
+
+  search = read_back(search, each(Format.all))
+  search.reopen(3)
+  expect waiting_values(search) == [(3, 0.25)] and search.held() == nothing_held
+
+  search.report(3, reward_at(0.25))
+  expect search.boxes().size == 7 and outline_of_best(search) == (0.25, 0.0, 0.5, 0.875, 2)
 }
 
 test "canceling a trial and reopening it straight away changes no later answer" (
