@@ -160,7 +160,7 @@ The time grows with the depth of the tree, which is at most 64 levels for each s
 A search that was already past 64 halvings when it was saved can be far slower. A trial can take over 1 ms, and a batch or a read can take minutes.
 
 ## What's proved
-These hold for every search, including one that was read from a file, from the moment that it's read. They rely on some formulas that are only tested, which the next section lists. laws.stet states the rules of the tree, zoom.stet those of the calls, and saving.stet those of saving.
+These hold for every search, including one that was read from a file, from the moment that it's read. They rely on some formulas that are only tested, which the next section lists. laws.stet states the rules of the tree, zoom.stet, trials.stet and best.stet those of the calls, and saving.stet those of saving.
 
 **The tree,** as `boxes()` lists it
 - Every point of the ranges is in exactly one leaf, and no other point is in any.
