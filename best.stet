@@ -37,7 +37,7 @@ pub fn Search.best(self) -> Best? {
   box = @boxes()[@leading_box() else 0]
   average = try box.total.average
   values = box.region.center()
-  proof tree.leaves_cover_the_root(@real_tree(), values)
+  proof tree.leaves_cover_the_root(@trees.real_tree(), values)
   proof with_no_noise_only_the_highest_remain(self, box)
 
   Best { region: box.region, values, average, results: box.total.results }

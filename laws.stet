@@ -6,7 +6,7 @@ pub proof fn leaves_cover_the_ranges(search: Search, point: List<F64>) {
   claim is_in_ranges(point, search.ranges)
     == any box in search.boxes() { box.is_leaf() and box.region.contains(point) }
 
-  tree.leaves_cover_the_root(search.real_tree(), point)
+  tree.leaves_cover_the_root(search.trees.real_tree(), point)
 }
 
 pub proof fn leaves_never_overlap(search: Search, first: Size, second: Size, point: List<F64>) {
@@ -16,7 +16,7 @@ pub proof fn leaves_never_overlap(search: Search, first: Size, second: Size, poi
 
   claim not (boxes[first].region.contains(point) and boxes[second].region.contains(point))
 
-  tree.leaves_cover_the_root(search.real_tree(), point)
+  tree.leaves_cover_the_root(search.trees.real_tree(), point)
 }
 
 pub proof fn trial_counts_add_up(search: Search) {
@@ -59,7 +59,7 @@ pub proof fn no_box_is_split_late(search: Search) {
 pub proof fn no_side_is_halved_past_the_limit(search: Search) {
   require search.depth() is :limited
 
-  claim every box in search.tree.nodes {
+  claim every box in search.trees.all.nodes {
     every span in box.region.spans { span.halvings <= 64 }
   }
 
@@ -71,7 +71,7 @@ pub proof fn no_side_is_halved_past_the_limit(search: Search) {
 // So a trial that isn't held counts in exactly one of the boxes, whose center is the one it tried.
 pub proof fn each_real_box_is_listed_once(search: Search) {
   spec boxes = search.boxes()
-  claim every at, node in search.tree.nodes {
+  claim every at, node in search.trees.all.nodes {
     if position_of(search, at) is some(position) {
       boxes.get(position) is some(box)
         and identical(box.region, node.region)
@@ -81,10 +81,10 @@ pub proof fn each_real_box_is_listed_once(search: Search) {
   }
 
   claim every position in 0..boxes.size {
-    any at in 0..search.tree.nodes.size { position_of(search, at) == position }
+    any at in 0..search.trees.all.nodes.size { position_of(search, at) == position }
   }
 
-  claim every first in 0..search.tree.nodes.size {
+  claim every first in 0..search.trees.all.nodes.size {
     every second in 0..first {
       position_of(search, first) is none
         or position_of(search, first) != position_of(search, second)
@@ -96,7 +96,7 @@ pub proof fn each_real_box_is_listed_once(search: Search) {
 pub proof fn looking_ahead_overfills_no_box(search: Search) {
   require search.options().look_ahead
 
-  claim every box in search.tree.nodes {
+  claim every box in search.trees.all.nodes {
     if box.region.can_be_halved() { box.own.trials <= box.required_results }
   }
 
@@ -114,7 +114,7 @@ fn reopen_undoes_cancel(edit search: Search, id: Int) fails TrialError {
       and search.canceled.get(other) == (old search).canceled.get(other)
   }
 
-  claim every at, box in search.tree.nodes {
+  claim every at, box in search.trees.all.nodes {
     box.own.trials == own_tally(old search, at).trials
       and has_the_same_results(old search, search, at)
   }

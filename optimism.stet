@@ -6,7 +6,6 @@
 
 part proofs/estimating
 
-import ./tally { Tally }
 import ./tree { Node, Tree, differs_only_around, is_inside }
 
 // What a box's score adds to its average.
@@ -55,23 +54,17 @@ internal fn Estimates.new(tree: Tree, age: Int) -> Estimates {
   estimates
 }
 
-// Replaces a box's own tally in the tree, which may split it, and catches up with the change.
-internal fn Estimates.set_own(edit self, edit tree: Tree, at: Size, own: Tally) {
-  proved require @are_current(tree)
-    and at < tree.nodes.size
-    and own.results >= tree.nodes[at].own.results
-  proved require tree.nodes[0].total.trials - tree.nodes[at].own.trials + own.trials
-    <= Int.max_value()
-  proved require tree.can_take(at, own.trials)
+// Catches up with a change to one box's own tally, which may have split it.
+internal fn Estimates.catch_up(edit self, tree: Tree, changed: Size, before: ProofOnly<Tree>) {
+  proved require @are_current(before) and changed < before.nodes.size
+  proved require differs_only_around(before.nodes, tree.nodes, changed)
+    and tree.has_set_own(before, changed, tree.nodes[changed].own)
   claim @age == old @age and @are_current(tree)
-  claim tree.has_set_own(old tree, at, own)
 
-  spec before = tree
-  tree.set_own(at, own)
   spec stale = self
   @of_boxes.grow_to(tree.nodes.size, :untried)
-  proof only_outer_boxes_go_stale(stale, before, self, tree, at)
-  @update(tree, at)
+  proof only_outer_boxes_go_stale(stale, before, self, tree, changed)
+  @update(tree, changed)
 }
 
 // Works out the estimates again, from a box that has changed up to the root.

@@ -1,6 +1,7 @@
 import random
 import ./region { Range, Region }
 import ./scoring { Options }
+import ./tally { Tally }
 
 // A tree over 0 to 8 whose root has been split, with a reward of 0. Its halves are nodes 1 and 2.
 fn split_tree(noise: F64) -> Tree {
@@ -52,6 +53,11 @@ test "a batch is spread over a box with no results and its measured neighbor" {
   expect tree.nodes.map(node => node.total.trials) == [22, 11, 10]
 }
 
+fn change(edit tree: Tree, edit estimates: Estimates, at: Size, own: Tally) {
+  tree.set_own(at, own)
+  estimates.catch_up(tree, at, proof_only(old tree))
+}
+
 test "updated estimates are the same as new ones" (steps: List<(u8, i8?)>) {
   var tree = split_tree(0.1)
   var estimates = Estimates.new(tree, 3)
@@ -59,7 +65,7 @@ test "updated estimates are the same as new ones" (steps: List<(u8, i8?)>) {
     at = Int(pick) % tree.nodes.size
     started = tree.nodes[at].own.with_trial()
     own = outcome.map(reward => started.with_result(F64(reward) / 100.0)) else started
-    estimates.set_own(edit tree, at, own)
+    change(edit tree, edit estimates, at, own)
     expect estimates == Estimates.new(tree, 3)
   }
 }
@@ -100,12 +106,12 @@ test "a plan's remembered estimates are the plain ones, whatever average is borr
   var estimates = Estimates.new(plan, 3)
   for _ in 0..300 {
     next = estimates.most_promising_box(plan)
-    estimates.set_own(edit plan, next, plan.nodes[next].own.with_trial())
+    change(edit plan, edit estimates, next, plan.nodes[next].own.with_trial())
     at = rng.below(plan.nodes.size)
     own = plan.nodes[at].own
     if own.waiting() == 0 or rng.chance(0.5) { continue }
     settled = if rng.chance(0.3) { own.with_result(rng.float()) } else { own.without_trial() }
-    estimates.set_own(edit plan, at, settled)
+    change(edit plan, edit estimates, at, settled)
   }
 
   expect estimates == Estimates.new(plan, 3)

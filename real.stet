@@ -8,6 +8,7 @@ part proofs/following
 
 import ./region { Region }
 import ./scoring { Options }
+import ./tally { last_id }
 import ./tree { Tree }
 
 internal type RealBoxes {
@@ -173,7 +174,7 @@ spec fn RealBoxes.is_empty(self, at: Int) -> Bool { @tree.nodes.get(at)?.own.tri
 
 // No search has more trials than this, so two counts can be added up.
 spec fn RealBoxes.has_room_for(self, plan: Tree) -> Bool {
-  @tree.nodes[0].total.trials <= 1 << 56 and plan.nodes[0].total.trials <= 1 << 56
+  @tree.nodes[0].total.trials <= last_id and plan.nodes[0].total.trials <= last_id
 }
 
 // A real box stays real, and keeps its position.

@@ -57,7 +57,7 @@ pub Search is StandIn {
     claim every id: Int { @canceled.has(id) == is_listed(id, result.canceled) }
 
     is_holding = @held().trials > 0
-    proof tree.the_root_has_the_most_trials(@real_tree())
+    proof tree.the_root_has_the_most_trials(@trees.real_tree())
     nodes = @boxes()
     var measured = List<Measured>()
     for box, node in nodes {
@@ -68,7 +68,7 @@ pub Search is StandIn {
     measured.sort_by_int(each => nodes[each.box].children?.0 else nodes.size)
     var waiting = @waiting.map((id, box) => Waiting { id, box }), held: SavedPlan? = none
     var canceled = @canceled.map((id, box) => Canceled { id, box })
-    if @real is some(real) {
+    if @trees.real is some(real) {
       numbers = real.numbers()
       prove every each in waiting { each.box < numbers.size }
       waiting = waiting.map(each => Waiting { ..each, box: numbers[each.box] })
@@ -114,7 +114,7 @@ fn restore_older(saved: Saved) -> Search? {
   limited = restore(saved, :limited) else return restore(saved, :unlimited)
 
   // Nothing is lost if no side has reached the limit, so most saves are only grown once.
-  if limited.tree.nodes.all(node => node.region.is_halved_at_most(most_halvings - 1)) {
+  if limited.trees.all.nodes.all(node => node.region.is_halved_at_most(most_halvings - 1)) {
     return limited
   }
 
@@ -129,19 +129,18 @@ fn restore(saved: Saved, depth: Depth) -> Search? {
   claim if result is some(search) { search.depth() == depth }
 
   fresh = Search.with_depth(saved.ranges, saved.options, depth) catch _ { return none }
-  var boxes = fresh.tree, real = fresh.real
-  if not regrow(edit boxes, edit real, saved.measured, saved.suggested) { return none }
-  if not saved.measured.all(each => saved.is_in_place(each.box, boxes)) { return none }
-  is_replanned = saved.held is some(plan) and saved.replan(plan, edit boxes, edit real)
+  var trees = fresh.trees
+  if not regrow(edit trees, saved.measured, saved.suggested) { return none }
+  if not saved.measured.all(each => saved.is_in_place(each.box, trees.all)) { return none }
+  is_replanned = saved.held is some(plan) and saved.replan(plan, edit trees)
   if saved.is_holding() and not is_replanned { return none }
-  if not saved.waiting.all(each => saved.has_box(each.box, boxes)) { return none }
-  canceled = try saved.reopenable(boxes, is_replanned)
+  if not saved.waiting.all(each => saved.has_box(each.box, trees.all)) { return none }
+  canceled = try saved.reopenable(trees.all, is_replanned)
 
-  estimates = Estimates.new(boxes, age_after(saved.suggested))
+  estimates = Estimates.new(trees.all, age_after(saved.suggested))
   var search = Search {
     ranges: fresh.ranges,
-    tree: boxes,
-    real,
+    trees,
     estimates,
     suggested: saved.suggested,
     canceled,
@@ -157,14 +156,14 @@ fn restore(saved: Saved, depth: Depth) -> Search? {
 }
 
 fn Search.saved_plan(self, real: RealBoxes, numbers: [Size]) -> SavedPlan {
-  proved require real.positions.size == numbers.size == @tree.nodes.size
+  proved require real.positions.size == numbers.size == @trees.all.nodes.size
     and real.tree.nodes.size > 0
 
-  proof tree.the_root_has_the_most_trials(@tree)
+  proof tree.the_root_has_the_most_trials(@trees.all)
   var halved = List<Size>(), measured = List<Measured>()
-  for at, node in @tree.nodes {
+  for at, node in @trees.all.nodes {
     if real.positions[at] is not none { continue }
-    if node.parent is some(parent) and @tree.nodes[parent].children?.0 == at {
+    if node.parent is some(parent) and @trees.all.nodes[parent].children?.0 == at {
       halved.push(numbers[parent])
     }
 
@@ -220,48 +219,39 @@ fn Saved.could_name(self, box: Size) -> Bool {
 }
 
 // Adds the planned boxes and their results to the real ones, which have been grown again.
-fn Saved.replan(self, plan: SavedPlan, edit boxes: Tree, edit real: RealBoxes?) -> Bool {
-  proved require has_only_results(boxes, @suggested) and keeps_up(real, boxes)
-  claim has_only_results(boxes, @suggested)
-    and keeps_up(real, boxes)
-    and identical(boxes.nodes[0].region, (old boxes).nodes[0].region)
-  claim if result { (old boxes).options.look_ahead }
+fn Saved.replan(self, plan: SavedPlan, edit trees: Trees) -> Bool {
+  proved require has_only_results(trees.all, @suggested)
+  claim has_only_results(trees.all, @suggested)
+    and identical(trees.all.nodes[0].region, (old trees).all.nodes[0].region)
+  claim if result { (old trees).all.options.look_ahead }
 
-  if not boxes.options.look_ahead or boxes.nodes.size != plan.first_box { return false }
+  if not trees.all.options.look_ahead or trees.all.nodes.size != plan.first_box { return false }
   for box in plan.halved {
-    spec before = boxes
-    if box >= boxes.nodes.size or not boxes.nodes[box].is_leaf() { return false }
-    if not (@has_box(box, boxes) and boxes.plan_halves(box)) { return false }
-    proof falls_behind(real, before, boxes, box)
-    catch_up(edit real, boxes, box)
+    if box >= trees.all.nodes.size or not trees.all.nodes[box].is_leaf() { return false }
+    if not (@has_box(box, trees.all) and trees.plan_halves(box)) { return false }
   }
 
   plan.measured.all(each => plan.has_box(each.box))
-    and regrow(edit boxes, edit real, plan.measured, @suggested)
+    and regrow(edit trees, plan.measured, @suggested)
 }
 
 // Gives each box its results, which splits those that were split before.
-fn regrow(edit boxes: Tree, edit real: RealBoxes?, measured: [Measured], suggested: Size) -> Bool {
-  proved require has_only_results(boxes, suggested) and keeps_up(real, boxes)
-  claim has_only_results(boxes, suggested)
-    and keeps_up(real, boxes)
-    and identical(boxes.options, (old boxes).options)
-    and identical(boxes.nodes[0].region, (old boxes).nodes[0].region)
+fn regrow(edit trees: Trees, measured: [Measured], suggested: Size) -> Bool {
+  proved require has_only_results(trees.all, suggested)
+  claim has_only_results(trees.all, suggested)
+    and identical(trees.all.options, (old trees).all.options)
+    and identical(trees.all.nodes[0].region, (old trees).all.nodes[0].region)
 
   for each in measured {
-    invariant has_only_results(boxes, suggested)
-      and keeps_up(real, boxes)
-      and identical(boxes.options, (old boxes).options)
-      and identical(boxes.nodes[0].region, (old boxes).nodes[0].region)
+    invariant has_only_results(trees.all, suggested)
+      and identical(trees.all.options, (old trees).all.options)
+      and identical(trees.all.nodes[0].region, (old trees).all.nodes[0].region)
 
     Measured { box, results, average } = each
-    if box >= boxes.nodes.size or boxes.nodes[box].own.trials > 0 { return false }
+    if box >= trees.all.nodes.size or trees.all.nodes[box].own.trials > 0 { return false }
     if results == 0 or not average.is_finite() { return false }
-    if not has_room(boxes, box, results, suggested) { return false }
-    spec before = boxes
-    boxes.set_own(box, Tally.of_results(results, average))
-    proof falls_behind(real, before, boxes, box)
-    catch_up(edit real, boxes, box)
+    if not has_room(trees.all, box, results, suggested) { return false }
+    trees.set_own(box, Tally.of_results(results, average))
   }
 
   true
@@ -293,12 +283,12 @@ fn Search.restore_waiting(edit self, waiting: Waiting) -> Bool {
   claim has_the_same_other_trials(old self, self, waiting.id)
 
   Waiting { id, box } = waiting
-  if box >= @tree.nodes.size or not 1 <= id <= @suggested or @waiting.has(id) { return false }
-  if @canceled.has(id) or not has_room(@tree, box, 1, @suggested - @canceled.size) { return false }
+  if box >= @trees.all.nodes.size or not 1 <= id <= @suggested or @waiting.has(id) { return false }
+  if @canceled.has(id) or not has_room(@trees.all, box, 1, @suggested - @canceled.size) {
+    return false
+  }
 
-  @estimates.set_own(edit @tree, box, @tree.nodes[box].own.with_trial())
-  proof falls_behind(@real, old @tree, @tree, box)
-  catch_up(edit @real, @tree, box)
+  change_box(edit @trees, edit @estimates, box, @trees.all.nodes[box].own.with_trial())
   @waiting[id] = box
   true
 }

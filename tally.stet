@@ -1,5 +1,8 @@
 // Counts trials, and keeps the average of their rewards.
 
+// The largest count that a saved search can hold. Ids end there, so no search has more trials.
+internal const last_id = 1 << 56
+
 // A trial counts as soon as it's suggested. It's also a result once its reward has arrived.
 pub type Tally {
   pub readonly trials: Int = 0,

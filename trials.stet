@@ -44,7 +44,8 @@ pub fn Search.waiting(self) -> List<Suggestion> {
   claim every trial in result { waits_at(self, trial.id, trial.values) }
 
   // A box keeps its region, so its center is still what was suggested.
-  var out = @waiting.map((id, at) => Suggestion { id, values: @tree.nodes[at].region.center() })
+  var out =
+    @waiting.map((id, at) => Suggestion { id, values: @trees.all.nodes[at].region.center() })
   out.sort_by_int(trial => trial.id)
   out
 }
@@ -61,35 +62,33 @@ pub fn Search.suggest(edit self) -> Suggestion fails OutOfIds {
 
   claim if succeeds {
     @waiting.get(result.id) is some(at)
-      and (old self).tree.nodes.get(at) is some(box)
+      and (old self).trees.all.nodes.get(at) is some(box)
       and if @options().look_ahead { not is_full(box) } else { box.is_leaf() }
       and box.region.contains(result.values)
-      and is_most_promising((old self).tree, at, age_after(result.id))
+      and is_most_promising((old self).trees.all, at, age_after(result.id))
   }
 
   claim if succeeds { waits_at(self, result.id, result.values) }
   claim if succeeds { has_the_same_other_trials(old self, self, result.id) }
   claim if succeeds { trials(self) == trials(old self) + 1 }
   claim if succeeds {
-    every at, box in @tree.nodes {
+    every at, box in @trees.all.nodes {
       box.own.trials == own_tally(old self, at).trials + one_if(@waiting.get(result.id) == at)
     }
   }
 
-  claim every at in 0..@tree.nodes.size { has_the_same_results(old self, self, at) }
+  claim every at in 0..@trees.all.nodes.size { has_the_same_results(old self, self, at) }
 
   if @suggested == last_id { fail OutOfIds {} }
   id = @suggested + 1
-  if @estimates.age != age_after(id) { @estimates = Estimates.new(@tree, age_after(id)) }
+  if @estimates.age != age_after(id) { @estimates = Estimates.new(@trees.all, age_after(id)) }
 
-  at = @estimates.most_promising_box(@tree)
-  values = @tree.nodes[at].region.center()
-  proof tree.leaves_cover_the_root(@tree, values)
-  proof tree.the_root_has_the_most_trials(@tree)
+  at = @estimates.most_promising_box(@trees.all)
+  values = @trees.all.nodes[at].region.center()
+  proof tree.leaves_cover_the_root(@trees.all, values)
+  proof tree.the_root_has_the_most_trials(@trees.all)
 
-  @estimates.set_own(edit @tree, at, @tree.nodes[at].own.with_trial())
-  proof falls_behind(@real, old @tree, @tree, at)
-  catch_up(edit @real, @tree, at)
+  change_box(edit @trees, edit @estimates, at, @trees.all.nodes[at].own.with_trial())
   @waiting[id] = at
   @suggested = id
   Suggestion { id, values }
@@ -106,22 +105,20 @@ pub fn Search.report(edit self, id: Int, reward: F64) fails TrialError {
   claim if succeeds { unreported_box(self, id) is none } else { identical(self, old self) }
   claim has_the_same_other_trials(old self, self, id)
   claim trials(self) == trials(old self) and @suggested == old @suggested
-  claim every at, box in @tree.nodes { box.own.trials == own_tally(old self, at).trials }
+  claim every at, box in @trees.all.nodes { box.own.trials == own_tally(old self, at).trials }
   claim if succeeds and (old @waiting).get(id) is some(at) {
     own_tally(self, at).has_gained(reward, own_tally(old self, at))
   }
 
-  claim every at in 0..@tree.nodes.size {
+  claim every at in 0..@trees.all.nodes.size {
     (old @waiting).get(id) == at or has_the_same_results(old self, self, at)
   }
 
   at = @box_of_trial(id)
   if not reward.is_finite() { fail :reward_not_finite(id) }
-  proof tree.the_root_has_the_most_trials(@tree)
+  proof tree.the_root_has_the_most_trials(@trees.all)
 
-  @estimates.set_own(edit @tree, at, @tree.nodes[at].own.with_result(reward))
-  proof falls_behind(@real, old @tree, @tree, at)
-  catch_up(edit @real, @tree, at)
+  change_box(edit @trees, edit @estimates, at, @trees.all.nodes[at].own.with_result(reward))
   _ = @waiting.swap_remove(id)
 }
 
@@ -140,16 +137,14 @@ pub fn Search.cancel(edit self, id: Int) fails TrialError {
   claim has_the_same_other_trials(old self, self, id)
   claim if succeeds { trials(self) == trials(old self) - 1 }
   claim @suggested == old @suggested
-  claim every at, box in @tree.nodes {
+  claim every at, box in @trees.all.nodes {
     box.own.trials == own_tally(old self, at).trials - one_if((old @waiting).get(id) == at)
   }
 
-  claim every at in 0..@tree.nodes.size { has_the_same_results(old self, self, at) }
+  claim every at in 0..@trees.all.nodes.size { has_the_same_results(old self, self, at) }
 
   at = @box_of_trial(id)
-  @estimates.set_own(edit @tree, at, @tree.nodes[at].own.without_trial())
-  proof falls_behind(@real, old @tree, @tree, at)
-  catch_up(edit @real, @tree, at)
+  change_box(edit @trees, edit @estimates, at, @trees.all.nodes[at].own.without_trial())
   _ = @waiting.swap_remove(id)
   @canceled[id] = at
 }
@@ -172,28 +167,45 @@ pub fn Search.reopen(edit self, id: Int) fails TrialError {
     identical(self, old self)
   }
 
+  claim every values: List<F64> {
+    if succeeds and has_values(old self, id, values) { waits_at(self, id, values) }
+  }
+
   claim has_the_same_other_trials(old self, self, id)
   claim if succeeds { trials(self) == trials(old self) + 1 }
   claim @suggested == old @suggested
   claim if succeeds {
-    every at, box in @tree.nodes {
+    every at, box in @trees.all.nodes {
       box.own.trials == own_tally(old self, at).trials + one_if(@waiting.get(id) == at)
     }
   }
 
-  claim every at in 0..@tree.nodes.size { has_the_same_results(old self, self, at) }
+  claim every at in 0..@trees.all.nodes.size { has_the_same_results(old self, self, at) }
 
   if not 1 <= id <= @suggested { fail :unknown_trial(id) }
   if @waiting.has(id) { fail :not_canceled(id) }
   at = @canceled.get(id) else fail :already_settled(id)
-  proof tree.the_root_has_the_most_trials(@tree)
-  if not @tree.can_take(at, @tree.nodes[at].own.trials + 1) { fail :box_full(id) }
+  proof tree.the_root_has_the_most_trials(@trees.all)
+  if not @trees.all.can_take(at, @trees.all.nodes[at].own.trials + 1) { fail :box_full(id) }
 
-  @estimates.set_own(edit @tree, at, @tree.nodes[at].own.with_trial())
-  proof falls_behind(@real, old @tree, @tree, at)
-  catch_up(edit @real, @tree, at)
+  change_box(edit @trees, edit @estimates, at, @trees.all.nodes[at].own.with_trial())
   @waiting[id] = at
   _ = @canceled.swap_remove(id)
+}
+
+// The one step by which a trial changes the search. It replaces a box's own tally, which may split
+// it, and then mends the remembered estimates, since the next suggestion goes by those.
+fn change_box(edit trees: Trees, edit estimates: Estimates, at: Size, own: Tally) {
+  proved require estimates.are_current(trees.all) and at < trees.all.nodes.size
+  proved require own.results >= trees.all.nodes[at].own.results
+  proved require trees.all.nodes[0].total.trials - trees.all.nodes[at].own.trials + own.trials
+    <= last_id
+  proved require trees.all.can_take(at, own.trials)
+  claim trees.all.has_set_own((old trees).all, at, own) and stay_real((old trees).real, trees.real)
+  claim estimates.age == (old estimates).age and estimates.are_current(trees.all)
+
+  trees.set_own(at, own)
+  estimates.catch_up(trees.all, at, proof_only((old trees).all))
 }
 
 fn Search.box_of_trial(self, id: Int) -> Size fails TrialError {
@@ -205,19 +217,31 @@ spec fn was_suggested(search: Search, id: Int) -> Bool { 1 <= id <= search.sugge
 
 // This trial is waiting, and these values are the center of its box.
 spec fn waits_at(search: Search, id: Int, values: List<F64>) -> Bool {
-  search.waiting.get(id) is some(at) and identical(values, search.tree.nodes[at].region.center())
+  search.waiting.get(id) is some(at)
+    and identical(values, search.trees.all.nodes[at].region.center())
+}
+
+// The box that a trial came from, if it's waiting or canceled.
+spec fn unreported_box(search: Search, id: Int) -> Size? {
+  search.waiting.get(id) else search.canceled.get(id)
+}
+
+// This trial is waiting or canceled, and these values are the center of its box.
+spec fn has_values(search: Search, id: Int, values: List<F64>) -> Bool {
+  unreported_box(search, id) is some(at)
+    and identical(values, search.trees.all.nodes[at].region.center())
 }
 
 // This trial is canceled, and `look_ahead` lets its box have no more.
 spec fn has_lost_its_place(search: Search, id: Int) -> Bool {
   search.options().look_ahead
     and search.canceled.get(id) is some(at)
-    and is_full(search.tree.nodes[at])
+    and is_full(search.trees.all.nodes[at])
 }
 
 // A box that doesn't exist yet has no trials.
 spec fn own_tally(search: Search, at: Int) -> Tally {
-  search.tree.nodes.get(at)?.own else Tally.empty()
+  search.trees.all.nodes.get(at)?.own else Tally.empty()
 }
 
 spec fn is_full(box: Node) -> Bool {

@@ -11,7 +11,7 @@ internal proof fn a_change_leaves_one_box_behind(
   require real.follows(before) and changed < after.nodes.size
   require after.has_set_own(before, changed, after.nodes[changed].own)
   require after.nodes[changed].own.results >= before.nodes[changed].own.results
-  require before.nodes[0].total.trials <= 1 << 56 and after.nodes[0].total.trials <= 1 << 56
+  require before.nodes[0].total.trials <= last_id and after.nodes[0].total.trials <= last_id
   claim real.lags_only_at(after, changed)
 
   has_no_more_than_the_plan(real, before, 0)
