@@ -288,8 +288,7 @@ fn Search.restore_waiting(edit self, waiting: Waiting) -> Bool {
     return false
   }
 
-  change_box(edit @trees, edit @estimates, box, @trees.all.nodes[box].own.with_trial())
-  @waiting[id] = box
+  @start_waiting(id, box)
   true
 }
 

@@ -88,9 +88,8 @@ pub fn Search.suggest(edit self) -> Suggestion fails OutOfIds {
   proof tree.leaves_cover_the_root(@trees.all, values)
   proof tree.the_root_has_the_most_trials(@trees.all)
 
-  change_box(edit @trees, edit @estimates, at, @trees.all.nodes[at].own.with_trial())
-  @waiting[id] = at
   @suggested = id
+  @start_waiting(id, at)
   Suggestion { id, values }
 }
 
@@ -188,9 +187,19 @@ pub fn Search.reopen(edit self, id: Int) fails TrialError {
   proof tree.the_root_has_the_most_trials(@trees.all)
   if not @trees.all.can_take(at, @trees.all.nodes[at].own.trials + 1) { fail :box_full(id) }
 
+  _ = @canceled.swap_remove(id)
+  @start_waiting(id, at)
+}
+
+// Makes a trial wait in a box, whether it's new, reopened or read from a save.
+fn Search.start_waiting(edit self, id: Int, at: Size) {
+  proved require was_suggested(self, id) and unreported_box(self, id) is none
+  proved require trials(self) + @canceled.size < @suggested and at < @trees.all.nodes.size
+  proved require @trees.all.can_take(at, @trees.all.nodes[at].own.trials + 1)
+
+  proof tree.the_root_has_the_most_trials(@trees.all)
   change_box(edit @trees, edit @estimates, at, @trees.all.nodes[at].own.with_trial())
   @waiting[id] = at
-  _ = @canceled.swap_remove(id)
 }
 
 // The one step by which a trial changes the search. It replaces a box's own tally, which may split
