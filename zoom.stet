@@ -4,14 +4,14 @@
 // `report` the reward, where higher is better. Any number of trials may be out at once.
 //
 // This file has the search itself. Its calls on trials are in trials.stet, its best region is in
-// best.stet, and its saves are in saving.stet.
+// best.stet, and its saves are in saving.stet and reading.stet.
 
 pub module
 
 // A panic could cost the caller every result so far.
 must not panic
 
-part best, laws, saving, trials
+part best, laws, reading, saving, trials
 
 import ./optimism { Estimates, is_most_promising }
 import ./real { RealBoxes, the_rest_is_held }
