@@ -57,7 +57,7 @@ pub Search is StandIn {
     claim has_these_waiting(self, result.waiting)
     claim every id: Int { @canceled.has(id) == is_listed(id, result.canceled) }
 
-    is_holding = @held().trials > 0
+    held_trials = @held().trials
     proof tree.the_root_has_the_most_trials(@trees.real_tree())
     nodes = @boxes()
     var measured = List<Measured>()
@@ -67,18 +67,13 @@ pub Search is StandIn {
     }
 
     measured.sort_by_int(each => nodes[each.box].children?.0 else nodes.size)
-    var waiting = @waiting.map((id, box) => Waiting { id, box }), held: SavedPlan? = none
-    var canceled = @canceled.map((id, box) => Canceled { id, box })
-    if @trees.real is some(real) {
-      numbers = real.numbers()
-      prove every each in waiting { each.box < numbers.size }
-      waiting = waiting.map(each => Waiting { ..each, box: numbers[each.box] })
-      prove every each in canceled { each.box < numbers.size }
-      canceled = canceled.map(each => Canceled { ..each, box: numbers[each.box] })
-      if is_holding or canceled.any(each => each.box >= nodes.size) {
-        held = @saved_plan(real, numbers)
-      }
-    }
+    numbers = @trees.numbers()
+    prove every at in @waiting.values() { at < numbers.size }
+    waiting = @waiting.map((id, at) => Waiting { id, box: numbers[at] })
+    prove every at in @canceled.values() { at < numbers.size }
+    canceled = @canceled.map((id, at) => Canceled { id, box: numbers[at] })
+    needs_plan = held_trials > 0 or canceled.any(each => each.box >= nodes.size)
+    held = if needs_plan and @trees.real is some(real) { @saved_plan(real, numbers) } else { none }
 
     Saved {
       ranges: @ranges,
