@@ -7,7 +7,8 @@ part of zoom
 pub data Best { region: Region, values: List<F64>, average: F64, results: Int }
 
 // Returns the region that the results support best. It's the whole of the ranges until a box has
-// `min_results` results of its own, and none until a result has arrived.
+// `min_results` results of its own. Held results don't count, so it's none until there's a result
+// that isn't held.
 pub fn Search.best(self) -> Best? {
   claim (result is none) == @boxes().all(box => box.total.results == 0)
   claim if result is some(best) {

@@ -49,7 +49,7 @@ internal fn RealBoxes.catch_up(edit self, plan: Tree, changed: Size) {
   while behind.pop() is some(at) {
     decreases @planned_boxes() + behind.size
     invariant @positions.size == plan.nodes.size and @keeps_the_boxes_of(old self)
-    invariant @is_part_of(plan) and @has_room_for(plan)
+    invariant @is_part_of(plan) and @has_bounded_counts(plan)
     invariant every other in behind { other < @in_plan.size }
     invariant every other in 0..@in_plan.size {
       @is_current(plan, other) or behind.last() == other or (behind.has(other) and @is_empty(other))
@@ -66,13 +66,13 @@ internal fn RealBoxes.catch_up(edit self, plan: Tree, changed: Size) {
 // Gives a real box the tally that it has in the plan. Returns its halves if that splits it.
 fn RealBoxes.copy_tally(edit self, plan: Tree, at: Size) -> (Size, Size)? {
   proved require at < @in_plan.size and @positions.size == plan.nodes.size
-  proved require @is_part_of(plan) and @has_room_for(plan)
+  proved require @is_part_of(plan) and @has_bounded_counts(plan)
   proved require every other in 0..@in_plan.size {
     other == at or @is_current(plan, other) or @is_empty(other)
   }
 
   claim @positions.size == plan.nodes.size and @keeps_the_boxes_of(old self)
-  claim @is_part_of(plan) and @has_room_for(plan) and @is_current(plan, at)
+  claim @is_part_of(plan) and @has_bounded_counts(plan) and @is_current(plan, at)
   claim every other, node in (old @tree).nodes {
     other == at or identical(@tree.nodes[other].own, node.own)
   }
@@ -142,7 +142,7 @@ internal spec fn RealBoxes.lags_only_at(self, plan: Tree, changed: Size) -> Bool
   opaque
 
   @is_part_of(plan)
-    and @has_room_for(plan)
+    and @has_bounded_counts(plan)
     and every at, there in @in_plan { there == changed or @is_current(plan, at) }
 }
 
@@ -172,8 +172,8 @@ spec fn RealBoxes.planned_boxes(self) -> Int { @positions.count(position => posi
 
 spec fn RealBoxes.is_empty(self, at: Int) -> Bool { @tree.nodes.get(at)?.own.trials == 0 }
 
-// No search has more trials than this, so two counts can be added up.
-spec fn RealBoxes.has_room_for(self, plan: Tree) -> Bool {
+// Neither tree has more trials than there are ids, so two counts can be added up.
+spec fn RealBoxes.has_bounded_counts(self, plan: Tree) -> Bool {
   @tree.nodes[0].total.trials <= last_id and plan.nodes[0].total.trials <= last_id
 }
 

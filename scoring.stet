@@ -8,7 +8,8 @@ pub data Options {
   // How much the true reward would change from one corner of the ranges to the opposite one, if it
   // kept its steepest slope all the way.
   steepness: F64,
-  // The fewest results of its own that any box needs before it's split.
+  // The fewest results of its own that any box needs before it's split, or before `best` may pick
+  // it. Until some box has that many, the best region is the whole of the ranges.
   min_results: Int = 1,
   // Whether trials may go to the halves of a box whose own results are still out.
   look_ahead: Bool = false,

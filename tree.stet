@@ -2,6 +2,13 @@
 //
 // A tree that looks ahead is a plan. It halves a box as soon as enough trials have been started
 // there, and keeps the halves if some of those are canceled.
+//
+// Three functions compare what a box has with the results that it requires, each for its own job:
+// - `is_due_to_split` says when the tree grows. It counts results, or in a plan, trials.
+// - `halves_if_full` says whether a suggestion goes on past the box. It always counts trials, so in
+//   a plan, a cancel can make a box that has halves take suggestions again.
+// - `can_take` limits the trials that a box may have. Only a plan has that limit, and only for a
+//   box that can be halved.
 
 part proofs/counting, proofs/covering
 
@@ -31,7 +38,7 @@ internal fn Node.halves_if_full(self) -> (Size, Size)? {
 }
 
 // Whether a box has had enough to be halved, if it can be.
-fn Node.is_due(self, options: Options) -> Bool {
+fn Node.is_due_to_split(self, options: Options) -> Bool {
   (if options.look_ahead { @own.trials } else { @own.results }) >= @required_results
 }
 
@@ -69,7 +76,7 @@ internal type Tree { pub readonly options: Options, pub readonly nodes: List<Nod
     }
   }
   claim every node in @nodes {
-    if node.is_leaf() and node.region.can_be_halved() { not node.is_due(@options) }
+    if node.is_leaf() and node.region.can_be_halved() { not node.is_due_to_split(@options) }
   }
   claim every node in @nodes {
     node.required_results == @options.required_results(node.region.size())
@@ -92,7 +99,9 @@ internal fn Tree.set_own(edit self, at: Size, own: Tally) {
 
   proof the_root_has_the_most_trials(self)
   recount(edit @nodes, at, own)
-  if @nodes[at].is_leaf() and @nodes[at].is_due(@options) { split(edit @nodes, at, @options) }
+  if @nodes[at].is_leaf() and @nodes[at].is_due_to_split(@options) {
+    split(edit @nodes, at, @options)
+  }
 }
 
 // Halves a leaf of a plan, as if it had been full and then had trials canceled. Returns false if
@@ -105,7 +114,7 @@ internal fn Tree.plan_halves(edit self, at: Size) -> Bool {
   not @nodes[at].is_leaf()
 }
 
-// Whether a box may have this many trials of its own.
+// Whether a box may have this many trials of its own, without being overfilled.
 internal fn Tree.can_take(self, at: Size, trials: Int) -> Bool {
   proved require at < @nodes.size
 
