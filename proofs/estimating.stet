@@ -56,6 +56,8 @@ proof fn only_outer_boxes_go_stale(
   } by {
     if at < before.nodes.size {
       prove stale.is_current(before, at)
+
+      // A split gives no box another parent, so the same boxes hold the changed one.
       growth_keeps_boxes_inside(before, after, changed, at)
     }
   }
