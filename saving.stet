@@ -67,13 +67,16 @@ pub Search is StandIn {
     }
 
     measured.sort_by_int(each => nodes[each.box].children?.0 else nodes.size)
-    numbers = @trees.numbers()
-    prove every at in @waiting.values() { at < numbers.size }
-    waiting = @waiting.map((id, at) => Waiting { id, box: numbers[at] })
-    prove every at in @canceled.values() { at < numbers.size }
-    canceled = @canceled.map((id, at) => Canceled { id, box: numbers[at] })
-    needs_plan = held_trials > 0 or canceled.any(each => each.box >= nodes.size)
-    held = if needs_plan and @trees.real is some(real) { @saved_plan(real, numbers) } else { none }
+    numbers = if @trees.real is some(real) { some(real.numbers()) } else { none }
+    prove every at in @waiting.values() { has_a_number(at, numbers) }
+    waiting = @waiting.map((id, at) => Waiting { id, box: number_in_save(at, numbers) })
+    prove every at in @canceled.values() { has_a_number(at, numbers) }
+    canceled = @canceled.map((id, at) => Canceled { id, box: number_in_save(at, numbers) })
+    var held: SavedPlan? = none
+    if @trees.real is some(real) and numbers is some(listed) {
+      needs_plan = held_trials > 0 or canceled.any(each => each.box >= nodes.size)
+      if needs_plan { held = @saved_plan(real, listed) }
+    }
 
     Saved {
       ranges: @ranges,
@@ -101,6 +104,17 @@ pub Search is StandIn {
     if saved.seal is some(sealed) and sealed != seal.of_ranges(saved.ranges) { return none }
     if saved.depth is some(depth) { restore(saved, depth) } else { restore_older(saved) }
   }
+}
+
+// Without `look_ahead` there's no list of numbers, since each box's position is its number.
+fn number_in_save(at: Size, numbers: List<Size>?) -> Size {
+  proved require has_a_number(at, numbers)
+
+  if numbers is some(listed) { listed[at] } else { at }
+}
+
+spec fn has_a_number(at: Size, numbers: List<Size>?) -> Bool {
+  if numbers is some(listed) { at < listed.size } else { true }
 }
 
 fn Search.saved_plan(self, real: RealBoxes, numbers: [Size]) -> SavedPlan {

@@ -30,14 +30,6 @@ internal fn Trees.real_tree(self) -> read Tree {
   if @real is some(real) { real.tree } else { @all }
 }
 
-// The number that a save gives each of all the boxes. A real box has its position in `real_tree`,
-// and the planned ones come after those.
-internal fn Trees.numbers(self) -> List<Size> {
-  claim result.size == @all.nodes.size
-
-  if @real is some(real) { real.numbers() } else { List.filled_by(@all.nodes.size, at => at) }
-}
-
 // Replaces a box's own tally, and splits the boxes that are then due.
 internal fn Trees.set_own(edit self, at: Size, own: Tally) {
   proved require at < @all.nodes.size and own.results >= @all.nodes[at].own.results
